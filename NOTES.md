@@ -1,0 +1,16 @@
+# Notes
+
+## Open questions about the spec
+- **What is a "duplicate"?** The package can't see the network. It takes a counter of n to mean that the addresses for counters 0 to n - 1 were found in use, and never offers one of those again. A host that knows an address is taken for another reason asks again with the next counter.
+- **How many attempts?** The spec gives no number. There are 256 for each prefix, interface and network, shared by all counters, so a counter of 256 or more always fails. A host may give up sooner: RFC 7217 suggests three retries.
+- **Which prefix lengths?** The spec doesn't say /64, so every length from 0 to 128 is taken, and the identifier fills the rest of the address. A short identifier hides little, and can be the same on two networks by chance: a /120 has only 127 usable ones. A /121 or longer has none, and always fails.
+- **Which values are reserved?** The spec names two kinds, after "such as". RFC 2526 has two forms of the anycast range, and both are skipped. So is the other range in the registry of RFC 5453, IANA's Ethernet block.
+
+## Rules that must always hold
+1. My address on a network stays the same, for as long as my secret and inputs do.
+2. Nobody can follow me from one network to another by my identifier, or learn my hardware address from it.
+3. I'm never given an identifier that's all zeros or in the reserved subnet anycast range.
+4. A reserved candidate is skipped, and never bent to fit.
+5. My address keeps every bit of the advertised prefix.
+6. After a collision, the next counter never gives me an address that I've already tried.
+7. When the attempts run out I'm told so, and not before.
