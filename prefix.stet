@@ -1,0 +1,79 @@
+// An advertised IPv6 prefix, and how it divides an address into two parts.
+
+import addr
+import u128 { U128 }
+
+pub type Length = Int where 0 <= it <= 128
+
+// The first `length` bits of an address. The bits after those are zero.
+pub type Prefix { pub readonly bits: U128, pub readonly length: Length }
+  claim @bits.bit_and(identifier_mask(@length)) == u128.zero
+
+pub Prefix is Equal
+
+pub type BadPrefix = not_ipv6 | bad_length(Int)
+
+pub BadPrefix is Shown {
+  fn text(self) -> Text {
+    match self {
+      :not_ipv6 => "that isn't an IPv6 prefix, such as 2001:db8::/64"
+      :bad_length(length) => "a prefix has 0 to 128 bits, and not {length}"
+    }
+  }
+}
+
+// Any bits after the first `length` are ignored, as RFC 4861 asks of a host that receives them.
+pub fn Prefix.new(bits: U128, length: Int) -> Prefix fails BadPrefix {
+  claim succeeds == (0 <= length <= 128)
+  claim if succeeds { result.length == length and result.begins(bits) }
+
+  checked = Length.of(length) else fail :bad_length(length)
+  Prefix { bits: bits.bit_and(identifier_mask(checked).bit_not()), length: checked }
+}
+
+// Takes the two fields of a router's Prefix Information option. There must be 16 bytes, in network
+// order.
+pub fn Prefix.from_bytes(bytes: [u8], length: Int) -> Prefix fails BadPrefix {
+  if bytes.size != 16 { fail :not_ipv6 }
+  Prefix.new(U128 { high: bytes.load_be64(0), low: bytes.load_be64(8) }, length)
+}
+
+// Reads a prefix such as "2001:db8::/64".
+pub fn Prefix.parse(text: Str) -> Prefix fails BadPrefix {
+  // addr would read a bare address as a /128, and so hide that the length was forgotten.
+  if not text.has('/') { fail :not_ipv6 }
+  network = addr.parse_net_masked(text) else fail :not_ipv6
+  :v6(high, low) = network.first else fail :not_ipv6
+  Prefix.new(U128 { high, low }, network.prefix_length)
+}
+
+pub Prefix is Shown {
+  fn text(self) -> Text { "{addr.Addr.v6(@bits.high, @bits.low)}/{@length}" }
+}
+
+// Returns the address that starts with this prefix, and has the bits of `filler` after it.
+internal fn Prefix.fill(self, filler: U128) -> U128 {
+  claim @begins(result)
+  claim every at in 0..128 {
+    if at >= @length { bit(result, at) == bit(filler, at) }
+  }
+
+  @bits.bit_or(filler.bit_and(identifier_mask(@length)))
+}
+
+// Has ones in the bits that a prefix of this length leaves for the identifier.
+internal fn identifier_mask(length: Length) -> U128 { u128.max_value.shr(length) }
+
+// Whether an address has every bit of this prefix.
+pub spec fn Prefix.begins(self, address: U128) -> Bool {
+  every at in 0..128 {
+    if at < @length { bit(address, at) == bit(@bits, at) }
+  }
+}
+
+// One bit of an address, where bit 0 is the leftmost.
+pub spec fn bit(address: U128, at: Int) -> u64 {
+  require 0 <= at < 128
+
+  if at < 64 { (address.high >> (63 - at)) & 1 } else { (address.low >> (127 - at)) & 1 }
+}
