@@ -1,0 +1,116 @@
+// Laws about the package, worded as the harm that mustn't happen. This file is only here for its
+// proofs, and the package's users can't import it.
+
+import u128 { U128 }
+import ./candidates { Link, Secret, candidate_spec, message_spec }
+import ./prefix { Prefix, bit }
+import ./reserved { is_reserved_spec }
+import ./stableiid { derive, max_attempts, usable_among }
+
+// From the bits that a router advertised to the host's address, no bit of the prefix changes.
+pub fn keeps_the_prefix(
+  host_secret: Secret,
+  advertised: U128,
+  length: Int,
+  interface: [u8],
+  network: [u8],
+  counter: u64,
+) -> U128 {
+  claim if succeeds {
+    every at in 0..128 {
+      if at < length { bit(result, at) == bit(advertised, at) }
+    }
+  }
+
+  derive(host_secret, Prefix.new(advertised, length), interface, network, counter).bits
+}
+
+// The usual case in plain numbers, with none of the package's own definitions.
+pub fn is_safe_on_a_64(
+  host_secret: Secret,
+  advertised: U128,
+  interface: [u8],
+  network: [u8],
+  counter: u64,
+) -> U128 {
+  claim if succeeds { result.high == advertised.high }
+  claim if succeeds { 0 < result.low < 0xffff_ffff_ffff_ff80 }
+  claim if succeeds {
+    not (0xfdff_ffff_ffff_ff80 <= result.low <= 0xfdff_ffff_ffff_ffff)
+  }
+
+  derive(host_secret, Prefix.new(advertised, 64), interface, network, counter).bits
+}
+
+// A host is never sent back to an address that collided.
+pub fn never_repeats(host_secret: Secret, link: Link, earlier: u64, later: u64) -> Bool {
+  require earlier < later
+
+  claim if succeeds { result }
+
+  proof usable_are_distinct(host_secret, link, max_attempts)
+  first = derive(host_secret, link.prefix, link.interface, link.network, earlier)
+  second = derive(host_secret, link.prefix, link.interface, link.network, later)
+  first.bits != second.bits
+}
+
+// An address is some attempt's candidate, exactly as it was hashed.
+pub fn is_never_bent(host_secret: Secret, link: Link, counter: u64) -> U128 {
+  claim if succeeds {
+    any attempt in 0..max_attempts { result == candidate_spec(host_secret, link, u8(attempt)) }
+  }
+
+  proof usable_are_candidates(host_secret, link, max_attempts)
+  derive(host_secret, link.prefix, link.interface, link.network, counter).bits
+}
+
+// A host's first request is refused only if every one of the attempts is reserved.
+pub fn tries_every_attempt(host_secret: Secret, link: Link, attempt: u8) -> U128 {
+  claim if fails {
+    is_reserved_spec(candidate_spec(host_secret, link, attempt), link.prefix.length)
+  }
+
+  proof no_usable_is_lost(host_secret, link, max_attempts, attempt)
+  derive(host_secret, link.prefix, link.interface, link.network, 0).bits
+}
+
+// Two networks never share a hash's input, however their names are chosen.
+pub proof fn messages_are_unambiguous(a: Link, b: Link, attempts: (u8, u8), halves: (u8, u8)) {
+  require message_spec(a, attempts.0, halves.0) == message_spec(b, attempts.1, halves.1)
+
+  claim attempts.0 == attempts.1 and halves.0 == halves.1
+  claim a.prefix == b.prefix and a.interface == b.interface and a.network == b.network
+}
+
+proof fn usable_are_distinct(host_secret: Secret, link: Link, attempts: Int) {
+  require 0 <= attempts <= max_attempts
+
+  spec usable = usable_among(host_secret, link, attempts)
+
+  claim every i in 0..usable.size {
+    every j in 0..i { usable[j] != usable[i] }
+  }
+
+  if attempts > 0 { usable_are_distinct(host_secret, link, attempts - 1) }
+}
+
+proof fn usable_are_candidates(host_secret: Secret, link: Link, attempts: Int) {
+  require 0 <= attempts <= max_attempts
+
+  claim every bits in usable_among(host_secret, link, attempts) {
+    any attempt in 0..attempts { bits == candidate_spec(host_secret, link, u8(attempt)) }
+  }
+
+  if attempts > 0 { usable_are_candidates(host_secret, link, attempts - 1) }
+}
+
+proof fn no_usable_is_lost(host_secret: Secret, link: Link, attempts: Int, attempt: u8) {
+  require attempt < attempts <= max_attempts
+
+  spec bits = candidate_spec(host_secret, link, attempt)
+
+  claim is_reserved_spec(bits, link.prefix.length)
+    or usable_among(host_secret, link, attempts).has(bits)
+
+  if attempt < attempts - 1 { no_usable_is_lost(host_secret, link, attempts - 1, attempt) }
+}
