@@ -7,6 +7,7 @@
 pub module
 
 must be proved
+must not panic
 
 import addr
 import u128 { U128 }
