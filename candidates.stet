@@ -19,8 +19,8 @@ const header_size = 27
 const low_half: u8 = 0
 const high_half: u8 = 1
 
-// The host's 128-bit key. It can't be printed, logged or read back.
-pub type Secret { key: secret [u8; 16] }
+// The host's 128-bit key. The field is private, so other code can't print it or read it back.
+pub type Secret { key: [u8; 16] }
 
 // A secret of another size is refused, since padding would hide a damaged file, and cutting would
 // hide that a key was saved as hex.
@@ -64,7 +64,7 @@ fn hash(host_secret: Secret, link: Link, attempt: u8, half: u8) -> u64 {
   message.put_be64(u64(link.interface.size))
   message.extend(link.interface)
   message.extend(link.network)
-  siphash.siphash(reveal host_secret.key, message)
+  siphash.siphash(host_secret.key, message)
 }
 
 // The claims are written in terms of these definitions, which are never compiled.
