@@ -1,0 +1,44 @@
+import system { FakeDisk, FakeEnv, FakeLog, FakeStdout }
+
+const key: [u8; 16] = [0, 1, 2, 3, 4, 5, 6, 7, 8, 9, 10, 11, 12, 13, 14, 15]
+const first = "2001:db8:1:2:4719:6cac:6736:472b"
+const second = "2001:db8:1:2:feca:ca67:fe0a:23a9"
+
+with Fs, Disk, FileInfo, FileControl = FakeDisk.new()
+
+// Returns the exit code and what was printed.
+fn join_home(taken: [Text]) -> (u8, Text) {
+  var stdout = FakeStdout.new()
+  env = FakeEnv { arguments: ["host.key", "2001:db8:1:2::/64", "wlan0", "home"] + taken }
+  code = with Env = env, Console = edit stdout, Log = FakeLog.new() { main() }
+  (code, stdout.out.utf8_lossy())
+}
+
+test "the first run makes a secret, and the next gets the same address" {
+  (code, printed) = join_home([])
+  expect code == 0 and printed.starts_with("2001:db8:1:2:")
+  expect join_home([]) == (0, printed)
+}
+
+test "a collision moves on to the next counter" {
+  io.save("host.key", key)
+  expect join_home([]) == (0, "{first}\n")
+  expect join_home([first]) == (0, "{second}\n")
+}
+
+test "it gives up after three retries" {
+  var taken = List<Text>()
+  for _ in 0..4 {
+    (code, printed) = join_home(taken)
+    expect code == 0
+    taken.push(printed.trim())
+  }
+
+  expect join_home(taken) == (1, "")
+}
+
+test "a damaged secret is reported, and isn't replaced" {
+  io.save("host.key", "short")
+  expect join_home([]) == (1, "")
+  expect io.read_text("host.key") == "short"
+}
