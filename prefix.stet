@@ -62,7 +62,11 @@ internal fn Prefix.fill(self, filler: U128) -> U128 {
 }
 
 // Has ones in the bits that a prefix of this length leaves for the identifier.
-internal fn identifier_mask(length: Length) -> U128 { u128.max_value.shr(length) }
+internal fn identifier_mask(length: Length) -> U128 {
+  claim every at in 0..128 { (bit(result, at) == 1) == (at >= length) }
+
+  u128.max_value.shr(length)
+}
 
 // Whether an address has every bit of this prefix.
 pub spec fn Prefix.begins(self, address: U128) -> Bool {
