@@ -14,3 +14,10 @@
 5. My address keeps every bit of the advertised prefix.
 6. After a collision, the next counter never gives me an address that I've already tried.
 7. When the attempts run out I'm told so, and not before.
+
+## Other rules
+- The hashed message in candidates.stet is fixed, since changing it would change every host's address.
+- Names are compared byte for byte, with no folding of case, and may be empty or of any length.
+- Any 16 bytes are taken as a secret. Making them random is the host's job.
+- Any prefix is taken, even a multicast one. Deciding whether to trust an advertisement is the host's job.
+- `Prefix.parse` refuses an address that has no `/length`, and an IPv4 network.
