@@ -1,6 +1,9 @@
 // Laws about the package, worded as the harm that mustn't happen. This file is only here for its
 // proofs, and the package's users can't import it.
 
+// The same line in stableiid.stet doesn't reach this file, since that one doesn't import it.
+must be proved
+
 import u128 { U128 }
 import ./candidates { Link, Secret, candidate_spec, message_spec }
 import ./prefix { Prefix, bit }
