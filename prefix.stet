@@ -34,7 +34,16 @@ pub fn Prefix.new(bits: U128, length: Int) -> Prefix fails BadPrefix {
 // Takes the two fields of a router's Prefix Information option. There must be 16 bytes, in network
 // order.
 pub fn Prefix.from_bytes(bytes: [u8], length: Int) -> Prefix fails BadPrefix {
+  claim succeeds == (bytes.size == 16 and 0 <= length <= 128)
+  claim if succeeds { result.length == length }
+  claim if succeeds {
+    every at in 0..128 {
+      if at < length { bit(result.bits, at) == wire_bit(bytes, at) }
+    }
+  }
+
   if bytes.size != 16 { fail :not_ipv6 }
+  proof words_are_in_wire_order(bytes)
   Prefix.new(U128 { high: bytes.load_be64(0), low: bytes.load_be64(8) }, length)
 }
 
@@ -80,4 +89,35 @@ pub spec fn bit(address: U128, at: Int) -> u64 {
   require 0 <= at < 128
 
   if at < 64 { (address.high >> (63 - at)) & 1 } else { (address.low >> (127 - at)) & 1 }
+}
+
+// One bit of an address's 16 bytes, in the order that the bits are sent.
+pub spec fn wire_bit(bytes: [u8], at: Int) -> u64 {
+  require bytes.size == 16, 0 <= at < 128
+
+  (u64(bytes[at / 8]) >> (7 - at % 8)) & 1
+}
+
+internal proof fn words_are_in_wire_order(bytes: [u8]) {
+  require bytes.size == 16
+
+  spec address = U128 { high: bytes.load_be64(0), low: bytes.load_be64(8) }
+
+  claim every at in 0..128 { bit(address, at) == wire_bit(bytes, at) } by {
+    byte_of_word(bytes, at / 64 * 8, at / 8 % 8)
+    bit_of_byte(bytes.load_be64(at / 64 * 8), at / 8 % 8, at % 8)
+  }
+}
+
+proof fn byte_of_word(bytes: [u8], start: Int, byte: Int) {
+  require 0 <= start <= bytes.size - 8, 0 <= byte < 8
+
+  claim bytes[start + byte] == (bytes.load_be64(start) >> (56 - 8 * byte)) & 0xff by { cases byte }
+}
+
+proof fn bit_of_byte(word: u64, byte: Int, place: Int) {
+  require 0 <= byte < 8, 0 <= place < 8
+
+  claim (((word >> (56 - 8 * byte)) & 0xff) >> (7 - place)) & 1
+    == (word >> (63 - 8 * byte - place)) & 1
 }

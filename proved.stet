@@ -6,7 +6,7 @@ must be proved
 
 import u128 { U128 }
 import ./candidates { Link, Secret, candidate_spec, message_spec }
-import ./prefix { Prefix, bit }
+import ./prefix { Prefix, bit, wire_bit }
 import ./reserved { is_reserved_spec }
 import ./stableiid { derive, max_attempts, usable_among }
 
@@ -26,6 +26,33 @@ pub fn keeps_the_prefix(
   }
 
   derive(host_secret, Prefix.new(advertised, length), interface, network, counter).bits
+}
+
+// From the 16 bytes in a router's advertisement to the 16 that the host sends, at any length.
+pub fn is_safe_on_the_wire(
+  host_secret: Secret,
+  advertised: [u8],
+  length: Int,
+  interface: [u8],
+  network: [u8],
+  counter: u64,
+) -> [u8; 16] {
+  claim if succeeds {
+    every at in 0..128 {
+      if at < length { wire_bit(result, at) == wire_bit(advertised, at) }
+    }
+  }
+
+  // The identifier isn't all zeros, and it isn't all ones up to a 7-bit anycast ID.
+  claim if succeeds {
+    any at in length..128 { wire_bit(result, at) == 1 }
+  }
+
+  claim if succeeds {
+    any at in length..121 { wire_bit(result, at) == 0 }
+  }
+
+  derive(host_secret, Prefix.from_bytes(advertised, length), interface, network, counter).bytes()
 }
 
 // The usual case in plain numbers, with none of the package's own definitions.

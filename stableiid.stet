@@ -45,6 +45,9 @@ pub fn Address.identifier(self) -> U128 {
 // Returns the address in network order.
 pub fn Address.bytes(self) -> [u8; 16] {
   claim result.load_be64(0) == @bits.high and result.load_be64(8) == @bits.low
+  claim every at in 0..128 { prefixes.wire_bit(result, at) == prefixes.bit(@bits, at) } by {
+    prefixes.words_are_in_wire_order(result)
+  }
 
   @bits.be_bytes()
 }
