@@ -49,6 +49,11 @@ pub fn Prefix.from_bytes(bytes: [u8], length: Int) -> Prefix fails BadPrefix {
 
 // Reads a prefix such as "2001:db8::/64".
 pub fn Prefix.parse(text: Str) -> Prefix fails BadPrefix {
+  claim succeeds == (written_prefix(text) is not none)
+  claim if succeeds {
+    written_prefix(text) is some((bits, length)) and result.length == length and result.begins(bits)
+  }
+
   // addr would read a bare address as a /128, and so hide that the length was forgotten.
   if not text.has('/') { fail :not_ipv6 }
   network = addr.parse_net_masked(text) else fail :not_ipv6
@@ -81,6 +86,15 @@ internal fn identifier_mask(length: Length) -> U128 {
 pub spec fn Prefix.begins(self, address: U128) -> Bool {
   every at in 0..128 {
     if at < @length { bit(address, at) == bit(@bits, at) }
+  }
+}
+
+// The address and the length that a text spells, by std's grammar, if it's IPv6 and has both.
+pub spec fn written_prefix(text: [u8]) -> (U128, Int)? {
+  if text.has('/') and addr.parsed_cidr(text) is some((:v6(high, low), length)) {
+    (U128 { high, low }, length)
+  } else {
+    none
   }
 }
 

@@ -8,6 +8,30 @@ test "a prefix is the same from text, from bytes and from a number" {
   expect "{prefix}" == "2001:db8:1:2:8000::/65"
 }
 
+fn read_as(text: Str) -> (Text, Int) {
+  prefix = Prefix.parse(text)
+  (prefix.bits.hex(32), prefix.length)
+}
+
+// The claims on `parse` take std's word for what a text spells, so these are worked out by hand.
+test read_as {
+  "::/0"                                        => ("00000000000000000000000000000000", 0)
+  "ffff::/1"                                    => ("80000000000000000000000000000000", 1)
+  "2001:0DB8:0000:CD30:0000:0000:0000:0000/60"  => ("20010db80000cd300000000000000000", 60)
+  "2001:db8:0:cd3f:123:4567:89ab:cdef/60"       => ("20010db80000cd300000000000000000", 60)
+  "2001:db8::cd30/60"                           => ("20010db8000000000000000000000000", 60)
+  "::ffff:192.0.2.255/120"                      => ("00000000000000000000ffffc0000200", 120)
+  "ffff:ffff:ffff:ffff:ffff:ffff:ffff:ffff/127" => ("fffffffffffffffffffffffffffffffe", 127)
+  "1:2:3:4:5:6:7:8/128"                         => ("00010002000300040005000600070008", 128)
+}
+
+test "a prefix with anything extra is refused" {
+  expect Prefix.parse("fe80::/{each("064", "+64", "-1", " 64", "64\n", "64/64")}") fails :not_ipv6
+  expect Prefix.parse(
+    "{each(" fe80::", "[fe80::]", "fe80::%eth0", "fe80::1::")}/64"
+  ) fails :not_ipv6
+}
+
 test "bits after the prefix are ignored" (bits: U128, length: Length) {
   expect Prefix.new(bits, length).bits == bits.shr(128 - length).shl(128 - length)
   expect Prefix.parse("2001:db8::1/64") == Prefix.parse("2001:db8::/64")
