@@ -62,7 +62,16 @@ pub fn Prefix.parse(text: Str) -> Prefix fails BadPrefix {
 }
 
 pub Prefix is Shown {
-  fn text(self) -> Text { "{addr.Addr.v6(@bits.high, @bits.low)}/{@length}" }
+  fn text(self) -> Text {
+    claim written_prefix(result) is some((bits, length))
+        and bits == @bits
+        and length == @length by {
+      addr.text_round_trip(:v6(@bits.high, @bits.low))
+      number_reads_back(@length, 0)
+    }
+
+    "{addr.Addr.v6(@bits.high, @bits.low)}/{@length}"
+  }
 }
 
 // Returns the address that starts with this prefix, and has the bits of `filler` after it.

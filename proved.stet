@@ -4,9 +4,10 @@
 // The same line in stableiid.stet doesn't reach this file, since that one doesn't import it.
 must be proved
 
+import addr
 import u128 { U128 }
 import ./candidates { Link, Secret, candidate_spec, message_spec }
-import ./prefix { Prefix, bit, wire_bit }
+import ./prefix { Prefix, bit, wire_bit, written_prefix }
 import ./reserved { is_reserved_spec }
 import ./stableiid { derive, max_attempts, usable_among }
 
@@ -53,6 +54,25 @@ pub fn is_safe_on_the_wire(
   }
 
   derive(host_secret, Prefix.from_bytes(advertised, length), interface, network, counter).bytes()
+}
+
+// From a prefix that someone wrote down to the address that's printed for them.
+pub fn keeps_the_prefix_as_text(
+  host_secret: Secret,
+  advertised: Str,
+  interface: [u8],
+  network: [u8],
+  counter: u64,
+) -> Text {
+  claim if succeeds {
+    written_prefix(advertised) is some((bits, length))
+      and addr.parse_spec(result) is some(:v6(high, low))
+      and every at in 0..128 {
+        if at < length { bit(U128 { high, low }, at) == bit(bits, at) }
+      }
+  }
+
+  "{derive(host_secret, Prefix.parse(advertised), interface, network, counter)}"
 }
 
 // The usual case in plain numbers, with none of the package's own definitions.

@@ -53,7 +53,14 @@ pub fn Address.bytes(self) -> [u8; 16] {
 }
 
 pub Address is Shown {
-  fn text(self) -> Text { "{addr.Addr.v6(@bits.high, @bits.low)}" }
+  fn text(self) -> Text {
+    spec address = addr.Addr.v6(@bits.high, @bits.low)
+
+    claim result.bytes == addr.text_of(address)
+    claim addr.parse_spec(result) == some(address) by { addr.text_round_trip(address) }
+
+    "{addr.Addr.v6(@bits.high, @bits.low)}"
+  }
 }
 
 // Every attempt gave a reserved identifier, or one that belongs to an earlier counter. A higher
