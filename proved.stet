@@ -5,10 +5,11 @@
 must be proved
 
 import addr
+import siphash
 import u128 { U128 }
 import ./candidates { Link, Secret, candidate_spec, message_spec }
 import ./prefix { Prefix, bit, wire_bit, written_prefix }
-import ./reserved { is_reserved_spec }
+import ./reserved { is_reserved_spec, is_subnet_anycast, is_subnet_router_anycast }
 import ./stableiid { derive, max_attempts, usable_among }
 
 // From the bits that a router advertised to the host's address, no bit of the prefix changes.
@@ -89,7 +90,32 @@ pub fn is_safe_on_a_64(
     not (0xfdff_ffff_ffff_ff80 <= result.low <= 0xfdff_ffff_ffff_ffff)
   }
 
+  claim if succeeds {
+    not (0x0200_5eff_fe00_0000 <= result.low <= 0x0200_5eff_feff_ffff)
+  }
+
   derive(host_secret, Prefix.new(advertised, 64), interface, network, counter).bits
+}
+
+// Refusing every request would keep the laws above. On a /64, a host's first request gets the first
+// hash, keyed by the bytes that it stored, unless that hash is in one of README.md's four ranges.
+pub fn gives_the_first_hash_on_a_64(stored: [u8], link: Link) -> u64 {
+  require stored.size == 16, link.prefix.length == 64
+
+  spec hash = siphash.siphash_spec(stored, message_spec(link, 0, 0), 2, 4)
+
+  claim (succeeds and result == hash)
+    or hash == 0
+    or hash >= 0xffff_ffff_ffff_ff80
+    or 0xfdff_ffff_ffff_ff80 <= hash <= 0xfdff_ffff_ffff_ffff
+    or 0x0200_5eff_fe00_0000 <= hash <= 0x0200_5eff_feff_ffff
+
+  host_secret = Secret.from_bytes(stored)
+  proof first_usable_comes_first(host_secret, link, max_attempts)
+  spec bits = candidate_spec(host_secret, link, 0)
+  prove bits.low == hash
+  proof reserved_on_a_64(bits)
+  derive(host_secret, link.prefix, link.interface, link.network, 0).bits.low
 }
 
 // A host is never sent back to an address that collided.
@@ -122,6 +148,37 @@ pub fn tries_every_attempt(host_secret: Secret, link: Link, attempt: u8) -> U128
 
   proof no_usable_is_lost(host_secret, link, max_attempts, attempt)
   derive(host_secret, link.prefix, link.interface, link.network, 0).bits
+}
+
+// Nor is a retry refused while there's a candidate that the host could use and hasn't been offered.
+// This asks for one counter after another, as a host would, until it's offered `wanted`.
+pub fn offers_every_candidate(host_secret: Secret, link: Link, attempt: u8, wanted: U128) -> Bool {
+  claim if wanted == candidate_spec(host_secret, link, attempt)
+      and not is_reserved_spec(wanted, link.prefix.length) {
+    succeeds and result
+  }
+
+  spec usable = usable_among(host_secret, link, max_attempts)
+  proof no_usable_is_lost(host_secret, link, max_attempts, attempt)
+  for counter in 0..256 {
+    invariant counter <= usable.size and not usable[..counter].has(wanted)
+
+    address = derive(host_secret, link.prefix, link.interface, link.network, u64(counter))
+    if address.bits == wanted { return true }
+  }
+
+  false
+}
+
+// A host that stops at its first refusal misses nothing, and one that goes on is stopped by 256.
+pub fn refusal_is_final(host_secret: Secret, link: Link, earlier: u64, later: u64) {
+  require earlier <= later
+
+  claim if derive(host_secret, link.prefix, link.interface, link.network, later) returns _ {
+    succeeds and later < 256
+  }
+
+  _ = derive(host_secret, link.prefix, link.interface, link.network, earlier)
 }
 
 // Two networks never share a hash's input, however their names are chosen.
@@ -163,4 +220,20 @@ proof fn no_usable_is_lost(host_secret: Secret, link: Link, attempts: Int, attem
     or usable_among(host_secret, link, attempts).has(bits)
 
   if attempt < attempts - 1 { no_usable_is_lost(host_secret, link, attempts - 1, attempt) }
+}
+
+proof fn first_usable_comes_first(host_secret: Secret, link: Link, attempts: Int) {
+  require 1 <= attempts <= max_attempts
+
+  spec bits = candidate_spec(host_secret, link, 0)
+
+  claim is_reserved_spec(bits, link.prefix.length)
+    or usable_among(host_secret, link, attempts).first() == some(bits)
+
+  if attempts > 1 { first_usable_comes_first(host_secret, link, attempts - 1) }
+}
+
+proof fn reserved_on_a_64(address: U128) {
+  claim is_subnet_router_anycast(address, 64) == (address.low == 0)
+  claim is_subnet_anycast(address, 64) == (address.low >= 0xffff_ffff_ffff_ff80)
 }

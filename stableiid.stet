@@ -116,6 +116,8 @@ pub fn derive(
 internal spec fn usable_among(host_secret: Secret, link: Link, attempts: Int) -> [U128] {
   require 0 <= attempts <= max_attempts
 
+  claim result.size <= attempts
+
   if attempts == 0 { return [] }
   earlier = usable_among(host_secret, link, attempts - 1)
   last = candidate_spec(host_secret, link, u8(attempts - 1))
