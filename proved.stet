@@ -10,7 +10,7 @@ import u128 { U128 }
 import ./candidates { Link, Secret, candidate_spec, message_spec }
 import ./prefix { Prefix, bit, wire_bit, written_prefix }
 import ./reserved { is_reserved_spec, is_subnet_anycast, is_subnet_router_anycast }
-import ./stableiid { derive, max_attempts, usable_among }
+import ./stableiid { Address, derive, max_attempts, usable_among }
 
 // From the bits that a router advertised to the host's address, no bit of the prefix changes.
 pub fn keeps_the_prefix(
@@ -116,6 +116,19 @@ pub fn gives_the_first_hash_on_a_64(stored: [u8], link: Link) -> u64 {
   prove bits.low == hash
   proof reserved_on_a_64(bits)
   derive(host_secret, link.prefix, link.interface, link.network, 0).bits.low
+}
+
+// A host keeps its address when a router changes only the bits after the prefix, or when the same
+// prefix reaches it in another form.
+pub fn stays_the_same(host_secret: Secret, link: Link, again: Prefix, counter: u64) -> Address {
+  claim if again.length == link.prefix.length
+      and again.begins(link.prefix.bits)
+      and derive(host_secret, link.prefix, link.interface, link.network, counter) returns before {
+    succeeds and result.bits == before.bits
+  }
+
+  proof a_prefix_has_one_form(again, link.prefix)
+  derive(host_secret, again, link.interface, link.network, counter)
 }
 
 // A host is never sent back to an address that collided.
@@ -236,4 +249,17 @@ proof fn first_usable_comes_first(host_secret: Secret, link: Link, attempts: Int
 proof fn reserved_on_a_64(address: U128) {
   claim is_subnet_router_anycast(address, 64) == (address.low == 0)
   claim is_subnet_anycast(address, 64) == (address.low >= 0xffff_ffff_ffff_ff80)
+}
+
+proof fn a_prefix_has_one_form(a: Prefix, b: Prefix) {
+  claim if a.length == b.length and a.begins(b.bits) { a == b } by {
+    // If they differ, their exclusive or shows the first bit at which they do.
+    spec high = a.bits.high ^ b.bits.high
+    spec low = a.bits.low ^ b.bits.low
+    if high != 0 {
+      prove bit(a.bits, high.leading_zeros()) != bit(b.bits, high.leading_zeros())
+    } else if low != 0 {
+      prove bit(a.bits, 64 + low.leading_zeros()) != bit(b.bits, 64 + low.leading_zeros())
+    }
+  }
 }
