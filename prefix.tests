@@ -46,6 +46,7 @@ test "what isn't an IPv6 prefix is refused" {
   text = each("", "/64", "2001:db8::", "2001:db8::/", "2001:db8::/129", "10.0.0.0/8", "wlan0/64")
   expect Prefix.parse(text) fails :not_ipv6
   expect Prefix.from_bytes(List.filled(each(0, 4, 15, 17), u8(1)), 8) fails :not_ipv6
+  expect "{BadPrefix.not_ipv6}" == "that isn't an IPv6 prefix, such as 2001:db8::/64"
 }
 
 test "a length outside 0 to 128 is refused" {

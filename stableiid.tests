@@ -19,6 +19,16 @@ test text_on {
   "2001:db8::/96", "home", 0       => "2001:db8::663f:6776"
 }
 
+test "names are hashed whole, and byte for byte" {
+  host_secret = Secret.from_bytes(key)
+  link_local = Prefix.parse("fe80::/64")
+  expect "{derive(host_secret, Prefix.parse("2001:db8:1:2::/64"), "WLAN0", " Café ", 0)}"
+    == "2001:db8:1:2:3f64:55b8:5465:20e1"
+  expect "{derive(host_secret, link_local, [0, 0xff], [0x80, 0], 0)}" == "fe80::4e46:b464:fab5:e609"
+  expect "{derive(host_secret, link_local, "i".repeat(70_000), "n".repeat(70_001), 0)}"
+    == "fe80::e36a:43d2:29e7:a89c"
+}
+
 test "an address gives its identifier and its bytes" {
   address = address_on("2001:db8:1:2::/64", "home", 0)
   expect address.identifier() == U128 { low: 0x4719_6cac_6736_472b }
