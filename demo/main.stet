@@ -10,7 +10,11 @@ const max_retries: u64 = 3
 
 // Reads the host's secret, and makes it first if this is the first run.
 fn load_secret(file: Path) -> Secret {
-  if not io.exists(file) { io.save_new_private(file, Random.bytes(16)) }
+  if not io.exists(file) {
+    // If a run for another interface has made it since, that one is the host's secret.
+    io.save_new_private(file, Random.bytes(16)) catch io.Error { reason: :exists, .. } {}
+  }
+
   Secret.from_bytes(io.read(file))
 }
 

@@ -1,4 +1,5 @@
 import system { FakeDisk, FakeEnv, FakeLog, FakeStdout }
+import tasks
 
 const key: [u8; 16] = [0, 1, 2, 3, 4, 5, 6, 7, 8, 9, 10, 11, 12, 13, 14, 15]
 const first = "2001:db8:1:2:4719:6cac:6736:472b"
@@ -41,4 +42,27 @@ test "a damaged secret is reported, and isn't replaced" {
   io.save("host.key", "short")
   expect join_home([]) == (1, "")
   expect io.read_text("host.key") == "short"
+}
+
+test "each host makes a secret of its own" {
+  (_, printed) = join_home([])
+  io.remove("host.key")
+  (code, printed_by_another) = join_home([])
+  expect code == 0 and printed_by_another != printed
+}
+
+test "an address that was printed survives a power loss" {
+  Disk.power_loss_after = each(0..10)
+  (code, printed) = join_home([])
+  Disk.restart(each(0..10))
+  (next_code, printed_next) = join_home([])
+  expect next_code == 0
+  if code == 0 { expect printed_next == printed }
+}
+
+test "first runs at the same time all get the one secret that's stored" {
+  simulate(only: [], () => {
+    runs = tasks.map([1, 2, 3], _ => join_home([]))
+    expect runs.all(run => run.0 == 0 and run == join_home([]))
+  })
 }
