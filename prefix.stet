@@ -128,19 +128,11 @@ internal proof fn words_are_in_wire_order(bytes: [u8]) {
 
   claim every at in 0..128 { bit(address, at) == wire_bit(bytes, at) } by {
     byte_of_word(bytes, at / 64 * 8, at / 8 % 8)
-    bit_of_byte(bytes.load_be64(at / 64 * 8), at / 8 % 8, at % 8)
   }
 }
 
 proof fn byte_of_word(bytes: [u8], start: Int, byte: Int) {
   require 0 <= start <= bytes.size - 8, 0 <= byte < 8
 
-  claim bytes[start + byte] == (bytes.load_be64(start) >> (56 - 8 * byte)) & 0xff by { cases byte }
-}
-
-proof fn bit_of_byte(word: u64, byte: Int, place: Int) {
-  require 0 <= byte < 8, 0 <= place < 8
-
-  claim (((word >> (56 - 8 * byte)) & 0xff) >> (7 - place)) & 1
-    == (word >> (63 - 8 * byte - place)) & 1
+  claim bytes[start + byte] == (bytes.load_be64(start) >> (56 - 8 * byte)) & 0xff
 }
