@@ -1,3 +1,4 @@
+import file_details
 import system { FakeDisk, FakeEnv, FakeLog, FakeStdout }
 import tasks
 
@@ -49,6 +50,11 @@ test "each host makes a secret of its own" {
   io.remove("host.key")
   (code, printed_by_another) = join_home([])
   expect code == 0 and printed_by_another != printed
+}
+
+test "other users can't read the secret" {
+  _ = join_home([])
+  expect file_details.metadata("host.key", follow: false)?.mode == some(0o600)
 }
 
 test "an address that was printed survives a power loss" {
