@@ -20,4 +20,4 @@
 - Names are compared byte for byte, with no folding of case, and may be empty or of any length.
 - Any 16 bytes are taken as a secret. Making them random is the host's job.
 - Any prefix is taken, even a multicast one. Deciding whether to trust an advertisement is the host's job.
-- `Prefix.parse` refuses an address that has no `/length`, and an IPv4 network.
+- `Prefix.parse` refuses an address that has no `/length`, and an IPv4 network. It also refuses brackets, a zone such as `%eth0`, spaces, and a length with a sign or a leading zero.

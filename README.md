@@ -48,18 +48,30 @@ It makes a secret in the file that you name, and prints your address. Any more a
 
 ## What's proved
 For every secret, prefix, pair of names and counter:
-- The address is the one that the rule above chooses, so it depends on nothing else, and the same inputs always give the same one.
+- The address is the one that the rule above chooses, so it depends on nothing else, and the same inputs always give the same one. Neither the bits after the prefix nor the form that it came in makes a difference.
 - Its identifier is never all zeros, in the subnet anycast range, or otherwise reserved.
-- It keeps every bit of the prefix that was given to `Prefix.new`.
+- It keeps every bit of the prefix, from the number, the 16 bytes or the text that you gave, to the number, the 16 bytes or the text that you get back.
 - It's one attempt's hash just as it came, cut to the identifier's length. No value is bent to fit.
 - Two counters never get the same address, if the other inputs are the same.
-- `derive` fails exactly when the 256 attempts leave no usable candidate for that counter. It always ends.
+- `derive` fails exactly when the 256 attempts leave no usable candidate for that counter. Each usable candidate goes to some counter, and once a counter fails, so do all higher ones. It always ends.
+- A secret or a prefix is refused only if it's malformed: a size other than 16 bytes, a length outside 0 to 128, or text that isn't an IPv6 address with a `/length`.
+- A printed address or prefix reads back as the same bits.
 - Different prefixes, names or attempts never give SipHash the same message.
 - Nothing in the package panics, short of running out of memory.
 
-## What's only tested
-- Reading a prefix from text or bytes, and printing a prefix or an address.
-- That the addresses agree with OpenSSL's SipHash on fixed examples, and with a slow model at every prefix length.
-- That identifiers differ between networks and don't reveal their inputs. The package is never given the hardware address, unless you use it as a name, and names only reach the identifier through the hash. The tests check that each input bit scrambles a /64's whole identifier. Real privacy rests on SipHash's strength, on a random secret that stays secret, and on a long identifier.
+The laws that span several calls are in proved.stet. `stet prove` refuses a claim that's left to tests, there or in any of the package's other modules, and test/must_be_proved.sh checks that it does.
 
-Nothing checks that the secret is wiped from memory, or that it's handled in constant time.
+### Where the proofs stop
+- They rely on std's own claims. So "what a text spells" is std's grammar for addresses, and "SipHash" is std's definition of it.
+- "Reserved" means the table above. Nothing checks that table against the RFCs.
+- They're about this version. If a later one changed the hashed message and its definition together, only the tests' fixed examples and model would notice that hosts had new addresses.
+- They don't cover the demo or the benchmark.
+
+## What's only tested
+- That the addresses agree with OpenSSL's SipHash on fixed examples, and with a slow model at every prefix length.
+- That std reads unusual spellings of a prefix as a person would, on examples worked out by hand.
+- Which error a bad secret or prefix gets, and the errors' wording.
+- That identifiers differ between networks and don't reveal their inputs. The package is never given the hardware address, unless you use it as a name, and names only reach the identifier through the hash. The tests check that each input bit scrambles a /64's whole identifier. Real privacy rests on SipHash's strength, on a random secret that stays secret, and on a long identifier.
+- That the demo makes a random secret which other users can't read, keeps it through a power loss, and makes only one when several first runs start at once.
+
+No rule is left to a check at run time. Nothing checks that the secret is wiped from memory, or that it's handled in constant time.
