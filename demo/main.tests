@@ -72,3 +72,14 @@ test "first runs at the same time all get the one secret that's stored" {
     expect runs.all(run => run.0 == 0 and run == join_home([]))
   })
 }
+
+test "a secret that a failed run left behind is made to last before it's used" {
+  // The file's sync works, and its folder's doesn't. A kill between the two leaves the same.
+  Disk.syncs_before_failure = some(1)
+  expect join_home([]) == (1, "")
+  Disk.syncs_before_failure = none
+  (code, printed) = join_home([])
+  expect code == 0
+  Disk.restart(0)
+  expect join_home([]) == (0, printed)
+}
