@@ -1,4 +1,5 @@
 import file_details
+import sim
 import system { FakeDisk, FakeEnv, FakeLog, FakeStdout }
 import tasks
 
@@ -82,4 +83,12 @@ test "a secret that a failed run left behind is made to last before it's used" {
   expect code == 0
   Disk.restart(0)
   expect join_home([]) == (0, printed)
+}
+
+test "whatever goes wrong in the first runs, an address that any of them printed is kept" {
+  runs = simulate(() => tasks.map([1, 2], _ => sim.with_crashes(() => join_home([]))))
+  Disk.restart(Sim.below(10))
+  later = join_home([])
+  expect later.0 == 0
+  for run in runs { expect run == later or run == (1, "") }
 }
