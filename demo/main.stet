@@ -15,6 +15,9 @@ fn load_secret(file: Path) -> Secret {
     io.save_new_private(file, Random.bytes(16)) catch io.Error { reason: :exists, .. } {}
   }
 
+  // The run that made the file may still be saving it, or may have been stopped partway. Until its
+  // name is on the disk, a power loss could take the secret away, and the address with it.
+  io.sync_parent(file)
   Secret.from_bytes(io.read(file))
 }
 
