@@ -10,12 +10,14 @@ const second = "2001:db8:1:2:feca:ca67:fe0a:23a9"
 with Fs, Disk, FileInfo, FileControl = FakeDisk.new()
 
 // Returns the exit code and what was printed.
-fn join_home(taken: [Text]) -> (u8, Text) {
+fn join(interface: Str, network: Str, taken: [Text]) -> (u8, Text) {
   var stdout = FakeStdout.new()
-  env = FakeEnv { arguments: ["host.key", "2001:db8:1:2::/64", "wlan0", "home"] + taken }
+  env = FakeEnv { arguments: ["host.key", "2001:db8:1:2::/64", interface, network] + taken }
   code = with Env = env, Console = edit stdout, Log = FakeLog.new() { main() }
   (code, stdout.out.utf8_lossy())
 }
+
+fn join_home(taken: [Text]) -> (u8, Text) { join("wlan0", "home", taken) }
 
 test "the first run makes a secret, and the next gets the same address" {
   (code, printed) = join_home([])
@@ -27,6 +29,14 @@ test "a collision moves on to the next counter" {
   io.save("host.key", key)
   expect join_home([]) == (0, "{first}\n")
   expect join_home([first]) == (0, "{second}\n")
+}
+
+// An SSID can be any bytes, such as these in Latin-1. The address is from OpenSSL's SipHash.
+test "names that aren't UTF-8 are hashed as the bytes that were given" {
+  io.save("host.key", key)
+  interface = system.decode_file_name(['w', 'l', 0xff])
+  network = system.decode_file_name(['c', 'a', 'f', 0xe9])
+  expect join(interface, network, []) == (0, "2001:db8:1:2:743:c13e:277a:5b16\n")
 }
 
 test "it gives up after three retries" {
