@@ -46,7 +46,8 @@ fn main() -> u8 {
   prefix = Prefix.parse(advertised)
   host_secret = load_secret("{file}")
   for counter in 0..=max_retries {
-    address = stableiid.derive(host_secret, prefix, interface, network, counter)
+    address =
+      stableiid.derive(host_secret, prefix, interface.exact_bytes(), network.exact_bytes(), counter)
     if not is_duplicate(address, neighbors) {
       Console.print("{address}")
       return 0
