@@ -56,6 +56,12 @@ test "a damaged secret is reported, and isn't replaced" {
   expect io.read_text("host.key") == "short"
 }
 
+// A device such as /dev/urandom never ends, so reading all of it would use up the memory.
+test "a file that's longer than a secret isn't read to its end" {
+  io.save("host.key", List.filled(each(17, 1 << 20), u8(7)))
+  expect load_secret("host.key") fails io.Error { reason: :too_large, .. }
+}
+
 test "each host makes a secret of its own" {
   (_, printed) = join_home([])
   io.remove("host.key")
