@@ -5,6 +5,8 @@ import addr
 import io
 import stableiid { Address, Prefix, Secret }
 
+const secret_size = 16
+
 // RFC 7217 suggests giving up after three retries.
 const max_retries: u64 = 3
 
@@ -12,13 +14,13 @@ const max_retries: u64 = 3
 fn load_secret(file: Path) -> Secret {
   if not io.exists(file) {
     // If a run for another interface has made it since, that one is the host's secret.
-    io.save_new_private(file, Random.bytes(16)) catch io.Error { reason: :exists, .. } {}
+    io.save_new_private(file, Random.bytes(secret_size)) catch io.Error { reason: :exists, .. } {}
   }
 
   // The run that made the file may still be saving it, or may have been stopped partway. Until its
   // name is on the disk, a power loss could take the secret away, and the address with it.
   io.sync_parent(file)
-  Secret.from_bytes(io.read(file))
+  Secret.from_bytes(io.read(file, max_bytes: secret_size))
 }
 
 // A real host would send a neighbor solicitation here, and wait for an answer.
