@@ -4,14 +4,15 @@ A Stet package that gives a host stable, opaque IPv6 addresses, by the method of
 Add it to your project with `stet add path/to/this/folder net/stableiid`. It uses no files, clock or network, and needs no grants.
 
 ```stet
+import io
 import net/stableiid { Prefix, Secret }
 
 fn main() {
-  // A real host makes 16 random bytes once, and stores them. demo/main.stet shows how.
-  host_secret = Secret.from_bytes("sixteen byte key")
+  // Each host makes its own 16 random bytes once, and stores them. demo/main.stet shows how.
+  host_secret = Secret.from_bytes(io.read("host.key", max_bytes: 16))
   prefix = Prefix.parse("fe80::/64")
   address = stableiid.derive(host_secret, prefix, interface: "wlan0", network: "home", counter: 0)
-  Console.print("{address}")  // fe80::de91:fc22:895a:ed27
+  Console.print("{address}")  // such as fe80::de91:fc22:895a:ed27
 }
 ```
 
