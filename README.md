@@ -18,6 +18,8 @@ fn main() {
 
 If duplicate address detection fails, call `derive` again with the next counter. Store the counter that worked, if the address should stay put after the other host has left.
 
+The package tells networks apart only by their prefix and their name. Every link has `fe80::/64`, so if you pass the same name on two networks, or an empty one, the host has the same link-local identifier on both and can be followed. Where there's no SSID, pass something else that's stable and particular to the network, such as the id of its saved profile.
+
 | Call | What it does |
 |-|-|
 | `Secret.from_bytes(bytes)` | Takes the host's secret. It fails with `BadSecret` unless there are 16 bytes. |
@@ -72,7 +74,7 @@ The laws that span several calls are in proved.stet. `stet prove` refuses a clai
 - That the addresses agree with OpenSSL's SipHash on fixed examples, and with a slow model at every prefix length.
 - That std reads unusual spellings of a prefix as a person would, on examples worked out by hand.
 - Which error a bad secret or prefix gets, and the errors' wording.
-- That identifiers differ between networks and don't reveal their inputs. The package is never given the hardware address, unless you use it as a name, and names only reach the identifier through the hash. The tests check that each input bit scrambles a /64's whole identifier. Real privacy rests on SipHash's strength, on a random secret that stays secret, and on a long identifier.
-- That the demo makes a random secret which other users can't read, keeps it through a power loss, and makes only one when several first runs start at once.
+- That identifiers differ between networks with different prefixes or names, and don't reveal their inputs. The package is never given the hardware address, unless you use it as a name, and names only reach the identifier through the hash. The tests check that each input bit scrambles a /64's whole identifier. Real privacy rests on SipHash's strength, on a random secret that stays secret, and on a long identifier.
+- That the demo makes a random secret which other users can't read, and makes only one when several first runs start at once. An address that it printed survives a power loss, even if the run that made the secret crashed or met a disk error.
 
-No rule is left to a check at run time. Nothing checks that the secret is wiped from memory, or that it's handled in constant time.
+No rule is left to a check at run time. Nothing checks that the secret is handled in constant time. The package doesn't wipe it from memory either: for that, put `must wipe memory` at the top of your program's main file, since the line has no effect in a package.

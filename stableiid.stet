@@ -77,7 +77,8 @@ pub Exhausted is Shown {
 // address detection fails, ask again with the next.
 //
 // The names are compared byte for byte, and either may be empty. Use ones that survive a restart,
-// such as "wlan0" and the SSID.
+// such as "wlan0" and the SSID. Networks that share a prefix, as all do for fe80::/64, get the same
+// identifier unless their names differ.
 pub fn derive(
   host_secret: Secret,
   prefix: Prefix,
