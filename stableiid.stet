@@ -12,6 +12,7 @@ must not panic
 import addr
 import u128 { U128 }
 import ./candidates { Link, candidate, candidate_spec }
+import ./lifetime
 import ./prefix as prefixes
 import ./reserved { is_reserved, is_reserved_spec }
 
@@ -20,6 +21,7 @@ pub type Length = prefixes.Length
 pub type BadPrefix = prefixes.BadPrefix
 pub type Secret = candidates.Secret
 pub type BadSecret = candidates.BadSecret
+pub type Lifetime = lifetime.Lifetime
 
 // How many candidates there are for one prefix, interface and network, over all counters.
 pub const max_attempts = 256
