@@ -47,6 +47,9 @@ pub fn Prefix.from_bytes(bytes: [u8], length: Int) -> Prefix fails BadPrefix {
   Prefix.new(U128 { high: bytes.load_be64(0), low: bytes.load_be64(8) }, length)
 }
 
+// Returns the /64 whose bits are these.
+internal fn Prefix.of_64(high: u64) -> Prefix { Prefix { bits: U128 { high }, length: 64 } }
+
 // Reads a prefix such as "2001:db8::/64".
 pub fn Prefix.parse(text: Str) -> Prefix fails BadPrefix {
   claim succeeds == (written_prefix(text) is not none)

@@ -11,6 +11,7 @@ must not panic
 
 import addr
 import u128 { U128 }
+import ./advertisement
 import ./candidates { Link, candidate, candidate_spec }
 import ./lifetime
 import ./prefix as prefixes
@@ -22,6 +23,8 @@ pub type BadPrefix = prefixes.BadPrefix
 pub type Secret = candidates.Secret
 pub type BadSecret = candidates.BadSecret
 pub type Lifetime = lifetime.Lifetime
+pub type Reason = advertisement.Reason
+pub type BadAdvertisement = advertisement.BadAdvertisement
 
 // How many candidates there are for one prefix, interface and network, over all counters.
 pub const max_attempts = 256
