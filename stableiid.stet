@@ -11,6 +11,7 @@ must not panic
 
 import addr
 import u128 { U128 }
+import ./address_table
 import ./advertisement
 import ./candidates { Link, candidate, candidate_spec }
 import ./lifetime
@@ -22,6 +23,10 @@ pub type Length = prefixes.Length
 pub type BadPrefix = prefixes.BadPrefix
 pub type Secret = candidates.Secret
 pub type BadSecret = candidates.BadSecret
+pub type AddressTable = address_table.AddressTable
+pub type Entry = address_table.Entry
+pub type State = address_table.State
+pub type Outcome = address_table.Outcome
 pub type Lifetime = lifetime.Lifetime
 pub type Reason = advertisement.Reason
 pub type BadAdvertisement = advertisement.BadAdvertisement

@@ -1,0 +1,99 @@
+// Keeps a host's addresses for one secret, interface and network (RFC 4862, section 5.5).
+
+import ./advertisement { BadAdvertisement, Offer, Reason, prefix_options }
+import ./candidates { Secret }
+import ./lifetime { Lifetime, refreshed_valid }
+import ./prefix { Prefix }
+import ./stableiid { Address, derive }
+
+const max_prefixes = 16
+const link_local: u64 = 0xfe80 << 48
+
+pub type State = tentative | preferred | deprecated | failed
+
+// One line of a table's listing. Only a failed prefix has no address.
+pub data Entry {
+  prefix: Prefix,
+  address: Address?,
+  state: State,
+  valid: Lifetime,
+  preferred: Lifetime,
+}
+
+// What became of one of an advertisement's prefix options.
+pub type Outcome = added | refreshed | ignored(Reason)
+
+pub type AddressTable { identity: Identity, slots: List<Slot> }
+
+data Identity { host_secret: Secret, interface: List<u8>, network: List<u8> }
+
+// `held` is none once the attempts have run out.
+data Slot { prefix: Prefix, held: Held?, valid: Lifetime, preferred: Lifetime }
+
+data Held { address: Address, counter: u8 }
+
+// Opens a table for a host that has nothing saved. The names are those that `derive` takes.
+pub fn AddressTable.new(host_secret: Secret, interface: [u8], network: [u8]) -> AddressTable
+    uses nothing {
+  identity = Identity { host_secret, interface: copy interface, network: copy network }
+  offer = Offer { prefix: Prefix.of_64(link_local), valid: :forever, preferred: :forever }
+  first = new_slot(identity, offer)
+  AddressTable { identity, slots: [first] }
+}
+
+// Lists the prefixes in the order that they were added.
+pub fn AddressTable.entries(self) -> List<Entry> { @slots.map(slot => slot.entry()) }
+
+// Takes an ICMPv6 Router Advertisement, whose checksum, hop limit and sender the caller has
+// checked. Returns an outcome for each of its prefix options, in order.
+pub fn AddressTable.receive(edit self, message: [u8]) -> List<Outcome> fails BadAdvertisement {
+  // The whole message is read first, so that a bad option at its end changes nothing.
+  options = prefix_options(message)
+  var outcomes = List<Outcome>()
+  for option in options {
+    outcomes.push(match option {
+      :usable(offer) => @take_offer(offer)
+      :unusable(reason) => :ignored(reason)
+    })
+  }
+
+  outcomes
+}
+
+fn AddressTable.take_offer(edit self, offer: Offer) -> Outcome {
+  if @slots.find_where(slot => slot.prefix == offer.prefix) is some(at) {
+    @slots[at].valid = refreshed_valid(@slots[at].valid, offer.valid)
+    @slots[at].preferred = offer.preferred
+    return :refreshed
+  }
+
+  if offer.valid.is_over() { return :ignored(:new_but_expired) }
+  if @slots.size >= max_prefixes { return :ignored(:table_full) }
+  @slots.push(new_slot(@identity, offer))
+  :added
+}
+
+fn new_slot(identity: Identity, offer: Offer) -> Slot {
+  held = identity.hold(offer.prefix, 0)
+  Slot { prefix: offer.prefix, held, valid: offer.valid, preferred: offer.preferred }
+}
+
+// Returns a counter's address, or none if the attempts have run out.
+fn Identity.hold(self, prefix: Prefix, counter: u64) -> Held? {
+  address = derive(@host_secret, prefix, @interface, @network, counter) catch _ { return none }
+  Held { address, counter: u8(counter) }
+}
+
+fn Slot.entry(self) -> Entry {
+  Entry {
+    prefix: @prefix,
+    address: @held?.address,
+    state: @state(),
+    valid: @valid,
+    preferred: @preferred,
+  }
+}
+
+fn Slot.state(self) -> State {
+  if @held is none { :failed } else { :tentative }
+}

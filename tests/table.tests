@@ -1,0 +1,84 @@
+// The address table, as a user sees it.
+
+import codec
+import stableiid { AddressTable, Outcome, Secret }
+import ./messages { forever, message, option }
+
+const p = "2001:db8:1:2::/64"
+const a = "2001:db8:1:2:85cc:22a3:2f1b:43f9"
+const link_local = "fe80::de91:fc22:895a:ed27 tentative forever/forever"
+
+// An MTU option, and then P.
+const m: List<u8> = codec.from_hex(
+  "86000000400007080000000000000000"
+    + "05010000000005dc"
+    + "030440c0000151800000384000000000"
+    + "20010db8000100020000000000000000"
+) else panic("it's hex")
+
+fn new_table() -> AddressTable {
+  AddressTable.new(Secret.from_bytes("sixteen byte key"), "wlan0", "home")
+}
+
+fn listing(addresses: AddressTable) -> List<Text> {
+  addresses.entries().map(entry => {
+    name = if entry.address is some(address) { "{address}" } else { "{entry.prefix}" }
+    "{name} {entry.state.name} {entry.valid}/{entry.preferred}"
+  })
+}
+
+test "a table starts with the link-local address, and an advertisement adds to it" {
+  var addresses = new_table()
+  expect listing(addresses) == [link_local]
+  expect addresses.receive(m) == [:added]
+  expect listing(addresses) == [link_local, "{a} tentative 86400/14400"]
+  expect addresses.entries().map(entry => "{entry.prefix}") == ["fe80::/64", p]
+}
+
+test "each option is ignored for its first reason, or else taken" {
+  var addresses = new_table()
+  outcomes = addresses.receive(message([
+    option(p, flags: 0x80),
+    option("2001:db8:1::/56"),
+    option("fe90::/64"),
+    option("ff02::/64"),
+    option(p, 600, 601),
+    option(p, 0, 0),
+    option("fd00::1/64", forever, forever),
+  ]))
+
+  expect outcomes == [
+    :ignored(:not_autonomous),
+    :ignored(:not_a_64),
+    :ignored(:link_local_or_multicast),
+    :ignored(:link_local_or_multicast),
+    :ignored(:preferred_exceeds_valid),
+    :ignored(:new_but_expired),
+    :added,
+  ]
+  expect listing(addresses) == [link_local, "fd00::578c:d9d6:d164:bf07 tentative forever/forever"]
+}
+
+test "a malformed message changes nothing, even if it begins well" {
+  var addresses = new_table()
+  expect addresses.receive(m[..m.size - 1]) fails :bad_option(24)
+  expect addresses.receive(concat([m, [1, 0, 0, 0, 0, 0, 0, 0]])) fails :bad_option(56)
+  expect listing(addresses) == [link_local]
+}
+
+test "a table holds 16 prefixes, and still refreshes them when it's full" {
+  var addresses = new_table()
+  prefixes = List.filled_by(16, n => "2001:db8:0:{(n + 1).hex(1)}::/64")
+  options = prefixes.map(prefix => option(prefix))
+  expect addresses.receive(message(options + [options[0]]))
+    == List.filled(15, Outcome.added) + [:ignored(:table_full), :refreshed]
+  expect addresses.entries()[1..].map(entry => "{entry.prefix}") == prefixes[..15]
+  expect addresses.receive(message([option(p, 0, 0)])) == [:ignored(:new_but_expired)]
+}
+
+test "an option sees what the earlier ones in its message did" {
+  var addresses = new_table()
+  expect addresses.receive(message([option(p), option("2001:db8:1:2::9/64", 0, 0)]))
+    == [:added, :refreshed]
+  expect listing(addresses) == [link_local, "{a} tentative 7200/0"]
+}
