@@ -23,6 +23,15 @@ pub data Entry {
 // What became of one of an advertisement's prefix options.
 pub type Outcome = added | refreshed | ignored(Reason)
 
+// What a prefix has after its address was reported as a duplicate.
+pub type Retry = next(Address) | exhausted
+
+pub data NotHeld { address: Address }
+
+pub NotHeld is Shown {
+  fn text(self) -> Text { "the table doesn't hold {@address}" }
+}
+
 pub type AddressTable { identity: Identity, slots: List<Slot> }
 
 data Identity { host_secret: Secret, interface: List<u8>, network: List<u8> }
@@ -30,7 +39,7 @@ data Identity { host_secret: Secret, interface: List<u8>, network: List<u8> }
 // `held` is none once the attempts have run out.
 data Slot { prefix: Prefix, held: Held?, valid: Lifetime, preferred: Lifetime }
 
-data Held { address: Address, counter: u8 }
+data Held { address: Address, counter: u8, has_passed: Bool }
 
 // Opens a table for a host that has nothing saved. The names are those that `derive` takes.
 pub fn AddressTable.new(host_secret: Secret, interface: [u8], network: [u8]) -> AddressTable
@@ -60,6 +69,29 @@ pub fn AddressTable.receive(edit self, message: [u8]) -> List<Outcome> fails Bad
   outcomes
 }
 
+// Records that an address passed duplicate address detection.
+pub fn AddressTable.report_passed(edit self, address: Address) fails NotHeld {
+  (at, held) = @locate(address)
+  @slots[at].held = Held { ..held, has_passed: true }
+}
+
+// Replaces an address that another host has, whatever its state, with the next counter's. If there
+// isn't one, the prefix stays as failed.
+pub fn AddressTable.report_duplicate(edit self, address: Address) -> Retry fails NotHeld {
+  (at, held) = @locate(address)
+  next = @identity.hold(address.prefix, u64(held.counter) + 1)
+  @slots[at].held = next
+  if next is some(replacement) { :next(replacement.address) } else { :exhausted }
+}
+
+fn AddressTable.locate(self, address: Address) -> (Size, Held) fails NotHeld {
+  for at, slot in @slots {
+    if slot.held is some(held) and held.address == address { return (at, held) }
+  }
+
+  fail NotHeld { address }
+}
+
 fn AddressTable.take_offer(edit self, offer: Offer) -> Outcome {
   if @slots.find_where(slot => slot.prefix == offer.prefix) is some(at) {
     @slots[at].valid = refreshed_valid(@slots[at].valid, offer.valid)
@@ -81,7 +113,7 @@ fn new_slot(identity: Identity, offer: Offer) -> Slot {
 // Returns a counter's address, or none if the attempts have run out.
 fn Identity.hold(self, prefix: Prefix, counter: u64) -> Held? {
   address = derive(@host_secret, prefix, @interface, @network, counter) catch _ { return none }
-  Held { address, counter: u8(counter) }
+  Held { address, counter: u8(counter), has_passed: false }
 }
 
 fn Slot.entry(self) -> Entry {
@@ -95,5 +127,7 @@ fn Slot.entry(self) -> Entry {
 }
 
 fn Slot.state(self) -> State {
-  if @held is none { :failed } else { :tentative }
+  held = @held else return :failed
+  if not held.has_passed { return :tentative }
+  if @preferred.is_over() { :deprecated } else { :preferred }
 }

@@ -27,6 +27,8 @@ pub type AddressTable = address_table.AddressTable
 pub type Entry = address_table.Entry
 pub type State = address_table.State
 pub type Outcome = address_table.Outcome
+pub type Retry = address_table.Retry
+pub type NotHeld = address_table.NotHeld
 pub type Lifetime = lifetime.Lifetime
 pub type Reason = advertisement.Reason
 pub type BadAdvertisement = advertisement.BadAdvertisement

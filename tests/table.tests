@@ -1,11 +1,12 @@
 // The address table, as a user sees it.
 
 import codec
-import stableiid { AddressTable, Outcome, Secret }
+import stableiid { Address, AddressTable, NotHeld, Outcome, Prefix, Secret }
 import ./messages { forever, message, option }
 
 const p = "2001:db8:1:2::/64"
 const a = "2001:db8:1:2:85cc:22a3:2f1b:43f9"
+const b = "2001:db8:1:2:a07f:3eb6:c17e:f7f1"
 const link_local = "fe80::de91:fc22:895a:ed27 tentative forever/forever"
 
 // An MTU option, and then P.
@@ -25,6 +26,16 @@ fn listing(addresses: AddressTable) -> List<Text> {
     name = if entry.address is some(address) { "{address}" } else { "{entry.prefix}" }
     "{name} {entry.state.name} {entry.valid}/{entry.preferred}"
   })
+}
+
+fn address_for(prefix: Str, counter: Int) -> Address {
+  stableiid.derive(
+    Secret.from_bytes("sixteen byte key"),
+    Prefix.parse(prefix),
+    "wlan0",
+    "home",
+    u64(counter),
+  )
 }
 
 test "a table starts with the link-local address, and an advertisement adds to it" {
@@ -81,4 +92,42 @@ test "an option sees what the earlier ones in its message did" {
   expect addresses.receive(message([option(p), option("2001:db8:1:2::9/64", 0, 0)]))
     == [:added, :refreshed]
   expect listing(addresses) == [link_local, "{a} tentative 7200/0"]
+}
+
+test "a duplicate is replaced by the next counter's address, once" {
+  var addresses = new_table()
+  _ = addresses.receive(m)
+  if each(false, true) { addresses.report_passed(address_for(p, 0)) }
+  expect addresses.report_duplicate(address_for(p, 0)) == :next(address_for(p, 1))
+  expect listing(addresses) == [link_local, "{b} tentative 86400/14400"]
+
+  expect addresses.report_duplicate(address_for(p, 0)) fails NotHeld { .. }
+  expect addresses.report_passed(address_for(p, 0)) fails NotHeld { .. }
+  expect addresses.report_passed(address_for("fd00::/64", 0)) fails NotHeld { .. }
+  expect listing(addresses) == [link_local, "{b} tentative 86400/14400"]
+  expect "{NotHeld { address: address_for(p, 0) }}" == "the table doesn't hold {a}"
+}
+
+test "an address that passed is preferred just while it has a preferred lifetime" {
+  var addresses = new_table()
+  _ = addresses.receive(message([option(p, 600, 0)]))
+  expect listing(addresses) == [link_local, "{a} tentative 600/0"]
+  addresses.report_passed(address_for(p, 0))
+  expect listing(addresses) == [link_local, "{a} deprecated 600/0"]
+  _ = addresses.receive(m)
+  addresses.report_passed(address_for(p, 0))
+  expect listing(addresses) == [link_local, "{a} preferred 86400/14400"]
+}
+
+test "a prefix fails when its attempts run out, and a refresh doesn't revive it" {
+  var addresses = new_table()
+  _ = addresses.receive(m)
+  for counter in 0..255 {
+    expect addresses.report_duplicate(address_for(p, counter)) == :next(address_for(p, counter + 1))
+  }
+
+  expect addresses.report_duplicate(address_for(p, 255)) == :exhausted
+  expect addresses.report_passed(address_for(p, 255)) fails NotHeld { .. }
+  expect addresses.receive(m) == [:refreshed]
+  expect listing(addresses) == [link_local, "{p} failed 86400/14400"]
 }
