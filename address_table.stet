@@ -69,6 +69,12 @@ pub fn AddressTable.receive(edit self, message: [u8]) -> List<Outcome> fails Bad
   outcomes
 }
 
+// Counts the lifetimes down by the seconds that have passed since the last call, and drops the
+// prefixes that are no longer valid.
+pub fn AddressTable.elapse(edit self, seconds: u64) {
+  @slots = @slots.map(slot => slot.after(seconds)).filter(slot => not slot.valid.is_over())
+}
+
 // Records that an address passed duplicate address detection.
 pub fn AddressTable.report_passed(edit self, address: Address) fails NotHeld {
   (at, held) = @locate(address)
@@ -114,6 +120,10 @@ fn new_slot(identity: Identity, offer: Offer) -> Slot {
 fn Identity.hold(self, prefix: Prefix, counter: u64) -> Held? {
   address = derive(@host_secret, prefix, @interface, @network, counter) catch _ { return none }
   Held { address, counter: u8(counter), has_passed: false }
+}
+
+fn Slot.after(self, seconds: u64) -> Slot {
+  Slot { ..self, valid: @valid.after(seconds), preferred: @preferred.after(seconds) }
 }
 
 fn Slot.entry(self) -> Entry {

@@ -119,7 +119,7 @@ test "an address that passed is preferred just while it has a preferred lifetime
   expect listing(addresses) == [link_local, "{a} preferred 86400/14400"]
 }
 
-test "a prefix fails when its attempts run out, and a refresh doesn't revive it" {
+test "a prefix fails when its attempts run out, and stays failed until it leaves" {
   var addresses = new_table()
   _ = addresses.receive(m)
   for counter in 0..255 {
@@ -130,4 +130,48 @@ test "a prefix fails when its attempts run out, and a refresh doesn't revive it"
   expect addresses.report_passed(address_for(p, 255)) fails NotHeld { .. }
   expect addresses.receive(m) == [:refreshed]
   expect listing(addresses) == [link_local, "{p} failed 86400/14400"]
+
+  addresses.elapse(86400)
+  expect listing(addresses) == [link_local]
+  expect addresses.receive(m) == [:added]
+  expect listing(addresses) == [link_local, "{a} tentative 86400/14400"]
+}
+
+test "an address is preferred, then deprecated, and then gone" {
+  var addresses = new_table()
+  _ = addresses.receive(m)
+  addresses.report_passed(address_for(p, 0))
+  addresses.elapse(14399)
+  expect listing(addresses) == [link_local, "{a} preferred 72001/1"]
+  addresses.elapse(1)
+  expect listing(addresses) == [link_local, "{a} deprecated 72000/0"]
+  addresses.elapse(72000)
+  expect listing(addresses) == [link_local]
+  expect addresses.report_passed(address_for(p, 0)) fails NotHeld { .. }
+}
+
+test "a refresh can't cut a valid lifetime below two hours, or what's left" {
+  var addresses = new_table()
+  _ = addresses.receive(m)
+  addresses.report_passed(address_for(p, 0))
+  expect addresses.receive(message([option(p, 0, 0)])) == [:refreshed]
+  expect listing(addresses) == [link_local, "{a} deprecated 7200/0"]
+  addresses.elapse(200)
+  _ = addresses.receive(message([option(p, 60, 30)]))
+  expect listing(addresses) == [link_local, "{a} preferred 7000/30"]
+  _ = addresses.receive(message([option(p, 7100, 30)]))
+  expect listing(addresses) == [link_local, "{a} preferred 7100/30"]
+}
+
+test "the prefixes that outlast another keep their order" {
+  var addresses = new_table()
+  _ = addresses.receive(message([
+    option(p, 1, 1),
+    option("fd02::/64", forever),
+    option("fd01::/64", forever),
+  ]))
+  addresses.elapse(each(u64(1), 1 << 32, u64.max_value()))
+  _ = addresses.receive(m)
+  expect addresses.entries().map(entry => "{entry.prefix}")
+    == ["fe80::/64", "fd02::/64", "fd01::/64", p]
 }
