@@ -2,6 +2,7 @@
 
 import ./advertisement { BadAdvertisement, Offer, Reason, prefix_options }
 import ./candidates { Secret }
+import ./counters { BadSave, Counters }
 import ./lifetime { Lifetime, refreshed_valid }
 import ./prefix { Prefix }
 import ./stableiid { Address, derive }
@@ -32,7 +33,7 @@ pub NotHeld is Shown {
   fn text(self) -> Text { "the table doesn't hold {@address}" }
 }
 
-pub type AddressTable { identity: Identity, slots: List<Slot> }
+pub type AddressTable { identity: Identity, slots: List<Slot>, counters: Counters }
 
 data Identity { host_secret: Secret, interface: List<u8>, network: List<u8> }
 
@@ -44,10 +45,34 @@ data Held { address: Address, counter: u8, has_passed: Bool }
 // Opens a table for a host that has nothing saved. The names are those that `derive` takes.
 pub fn AddressTable.new(host_secret: Secret, interface: [u8], network: [u8]) -> AddressTable
     uses nothing {
+  open(host_secret, interface, network, Counters.new())
+}
+
+// Opens a table with the bytes that `save` gave. They restore the counters, and nothing else.
+pub fn AddressTable.restore(
+  host_secret: Secret,
+  interface: [u8],
+  network: [u8],
+  saved: [u8],
+) -> AddressTable fails BadSave uses nothing {
+  open(host_secret, interface, network, Counters.restore(host_secret, interface, network, saved))
+}
+
+fn open(
+  host_secret: Secret,
+  interface: [u8],
+  network: [u8],
+  take counters: Counters,
+) -> AddressTable {
   identity = Identity { host_secret, interface: copy interface, network: copy network }
   offer = Offer { prefix: Prefix.of_64(link_local), valid: :forever, preferred: :forever }
-  first = new_slot(identity, offer)
-  AddressTable { identity, slots: [first] }
+  first = new_slot(identity, counters, offer)
+  AddressTable { identity, slots: [first], counters }
+}
+
+// Returns the bytes for the host to store. Only `report_passed` changes them.
+pub fn AddressTable.save(self) -> List<u8> {
+  @counters.save(@identity.host_secret, @identity.interface, @identity.network)
 }
 
 // Lists the prefixes in the order that they were added.
@@ -75,10 +100,12 @@ pub fn AddressTable.elapse(edit self, seconds: u64) {
   @slots = @slots.map(slot => slot.after(seconds)).filter(slot => not slot.valid.is_over())
 }
 
-// Records that an address passed duplicate address detection.
+// Records that an address passed duplicate address detection. Its prefix will start at this address
+// whenever it returns, so store what `save` gives before you use it.
 pub fn AddressTable.report_passed(edit self, address: Address) fails NotHeld {
   (at, held) = @locate(address)
   @slots[at].held = Held { ..held, has_passed: true }
+  @counters.set(address.prefix, held.counter)
 }
 
 // Replaces an address that another host has, whatever its state, with the next counter's. If there
@@ -107,12 +134,12 @@ fn AddressTable.take_offer(edit self, offer: Offer) -> Outcome {
 
   if offer.valid.is_over() { return :ignored(:new_but_expired) }
   if @slots.size >= max_prefixes { return :ignored(:table_full) }
-  @slots.push(new_slot(@identity, offer))
+  @slots.push(new_slot(@identity, @counters, offer))
   :added
 }
 
-fn new_slot(identity: Identity, offer: Offer) -> Slot {
-  held = identity.hold(offer.prefix, 0)
+fn new_slot(identity: Identity, counters: Counters, offer: Offer) -> Slot {
+  held = identity.hold(offer.prefix, counters.get(offer.prefix))
   Slot { prefix: offer.prefix, held, valid: offer.valid, preferred: offer.preferred }
 }
 

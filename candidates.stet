@@ -18,6 +18,7 @@ import ./prefix { Prefix }
 const header_size = 27
 const low_half: u8 = 0
 const high_half: u8 = 1
+const saved_counters: u8 = 2
 
 // The host's 128-bit key. The field is private, so other code can't print it or read it back.
 pub type Secret { key: [u8; 16] }
@@ -64,6 +65,19 @@ fn hash(host_secret: Secret, link: Link, attempt: u8, half: u8) -> u64 {
   message.put_be64(u64(link.interface.size))
   message.extend(link.interface)
   message.extend(link.network)
+  siphash.siphash(host_secret.key, message)
+}
+
+// Returns the hash that ties a table's saved bytes to its secret and names. The message is the byte
+// 2, then each name after its size in 8 bytes, and then the body. No candidate's message begins
+// with 2, so a tag says nothing about any address. A change to this loses every host's counters.
+internal fn tag(host_secret: Secret, interface: [u8], network: [u8], body: [u8]) -> u64 {
+  var message: List<u8> = [saved_counters]
+  message.put_be64(u64(interface.size))
+  message.extend(interface)
+  message.put_be64(u64(network.size))
+  message.extend(network)
+  message.extend(body)
   siphash.siphash(host_secret.key, message)
 }
 

@@ -14,6 +14,7 @@ import u128 { U128 }
 import ./address_table
 import ./advertisement
 import ./candidates { Link, candidate, candidate_spec }
+import ./counters
 import ./lifetime
 import ./prefix as prefixes
 import ./reserved { is_reserved, is_reserved_spec }
@@ -32,6 +33,7 @@ pub type NotHeld = address_table.NotHeld
 pub type Lifetime = lifetime.Lifetime
 pub type Reason = advertisement.Reason
 pub type BadAdvertisement = advertisement.BadAdvertisement
+pub type BadSave = counters.BadSave
 
 // How many candidates there are for one prefix, interface and network, over all counters.
 pub const max_attempts = 256

@@ -1,7 +1,7 @@
 // The address table, as a user sees it.
 
 import codec
-import stableiid { Address, AddressTable, NotHeld, Outcome, Prefix, Secret }
+import stableiid { Address, AddressTable, BadSave, NotHeld, Outcome, Prefix, Secret }
 import ./messages { forever, message, option }
 
 const p = "2001:db8:1:2::/64"
@@ -174,4 +174,102 @@ test "the prefixes that outlast another keep their order" {
   _ = addresses.receive(m)
   expect addresses.entries().map(entry => "{entry.prefix}")
     == ["fe80::/64", "fd02::/64", "fd01::/64", p]
+}
+
+fn restored(saved: [u8]) -> AddressTable {
+  AddressTable.restore(Secret.from_bytes("sixteen byte key"), "wlan0", "home", saved)
+}
+
+// Returns a table in which A was a duplicate, and B passed.
+fn table_with_b() -> AddressTable {
+  var addresses = new_table()
+  _ = addresses.receive(m)
+  _ = addresses.report_duplicate(address_for(p, 0))
+  addresses.report_passed(address_for(p, 1))
+  addresses
+}
+
+test "a restart restores only a counter that passed" {
+  var addresses = new_table()
+  _ = addresses.receive(m)
+  _ = addresses.report_duplicate(address_for(p, 0))
+  var early = restored(addresses.save())
+  _ = early.receive(m)
+  expect listing(early) == [link_local, "{a} tentative 86400/14400"]
+
+  addresses.report_passed(address_for(p, 1))
+  var late = restored(addresses.save())
+  expect listing(late) == [link_local]
+  _ = late.receive(m)
+  expect listing(late) == [link_local, "{b} tentative 86400/14400"]
+}
+
+test "a counter outlasts later collisions, its prefix, and restarts that never see the prefix" {
+  var addresses = table_with_b()
+  for counter in 1..each(1, 2, 256) { _ = addresses.report_duplicate(address_for(p, counter)) }
+  addresses.elapse(86400)
+  for _ in 0..each(0, 1, 2) { addresses = restored(addresses.save()) }
+  expect addresses.receive(m) == [:added]
+  expect listing(addresses) == [link_local, "{b} tentative 86400/14400"]
+}
+
+test "the link-local address keeps its counter too, up to the last" {
+  var addresses = new_table()
+  last = each(1, 255)
+  for counter in 0..last {
+    _ = addresses.report_duplicate(address_for("fe80::/64", counter))
+  }
+
+  addresses.report_passed(address_for("fe80::/64", last))
+  expect listing(restored(addresses.save()))
+    == ["{address_for("fe80::/64", last)} tentative forever/forever"]
+}
+
+test "the saved bytes don't grow for prefixes that never collided" {
+  var addresses = table_with_b()
+  before = addresses.save()
+  for n in 1..100 {
+    _ = addresses.receive(message([option("fd00:{n}::/64", 1, 1)]))
+    addresses.report_passed(address_for("fd00:{n}::/64", 0))
+    addresses.elapse(1)
+  }
+
+  expect addresses.save() == before
+}
+
+test "bytes that were saved under other inputs are refused" {
+  saved = each(new_table(), table_with_b()).save()
+  (key, interface, network) = each(
+    ("sixteen byte key", "wlan0", "cafe"),
+    ("sixteen byte key", "eth0", "home"),
+    ("sixteen byte kez", "wlan0", "home"),
+    ("sixteen byte key", "wlan", "0home"),
+    ("sixteen byte key", "home", "wlan0"),
+  )
+  expect AddressTable.restore(Secret.from_bytes(key), interface, network, saved) fails BadSave {}
+}
+
+test "damaged bytes are refused" {
+  saved = table_with_b().save()
+  for size in 0..saved.size { expect restored(saved[..size]) fails BadSave {} }
+  expect restored(concat([saved, [0]])) fails BadSave {}
+  for at in 0..8 * saved.size {
+    var flipped = copy saved
+    flipped[at / 8] ^= u8(1 << (at % 8))
+    expect restored(flipped) fails BadSave {}
+  }
+
+  expect "{BadSave {}}"
+    == "those bytes are damaged, or were saved under another secret, interface or network"
+}
+
+// Hosts have these bytes on their disks, so every later version has to open them. They were worked
+// out from the description of Stet's binary format, with OpenSSL's SipHash.
+test "the saved bytes are fixed" {
+  saved = codec.from_hex("81a6ba621f02000100b80d012001" + "69911e5227c08b9e") else panic("it's hex")
+  expect table_with_b().save() == saved
+
+  var addresses = restored(saved)
+  _ = addresses.receive(m)
+  expect listing(addresses) == [link_local, "{b} tentative 86400/14400"]
 }
