@@ -1,11 +1,12 @@
 // Keeps a host's addresses for one secret, interface and network (RFC 4862, section 5.5).
 
-import ./advertisement { BadAdvertisement, Offer, Reason, prefix_options }
-import ./candidates { Secret }
+import u128 { U128 }
+import ./advertisement { BadAdvertisement, Offer, Reason, is_well_formed, prefix_options }
+import ./candidates { Link, Secret }
 import ./counters { BadSave, Counters }
 import ./lifetime { Lifetime, refreshed_valid }
 import ./prefix { Prefix }
-import ./stableiid { Address, derive }
+import ./stableiid { Address, derive, max_attempts, usable_among }
 
 const max_prefixes = 16
 const link_local: u64 = 0xfe80 << 48
@@ -34,6 +35,11 @@ pub NotHeld is Shown {
 }
 
 pub type AddressTable { identity: Identity, slots: List<Slot>, counters: Counters }
+  claim @slots.size <= 16
+  claim every slot in @slots { slot.is_sound(@identity) }
+  claim every i in 0..@slots.size {
+    every j in 0..i { @slots[j].prefix != @slots[i].prefix }
+  }
 
 data Identity { host_secret: Secret, interface: List<u8>, network: List<u8> }
 
@@ -76,15 +82,39 @@ pub fn AddressTable.save(self) -> List<u8> {
 }
 
 // Lists the prefixes in the order that they were added.
-pub fn AddressTable.entries(self) -> List<Entry> { @slots.map(slot => slot.entry()) }
+pub fn AddressTable.entries(self) -> List<Entry> {
+  claim result.size <= 16
+  claim every i in 0..result.size {
+    every j in 0..i { result[j].prefix != result[i].prefix }
+  }
+
+  claim every entry in result { (entry.address is none) == (entry.state == :failed) }
+  claim every entry in result {
+    not entry.valid.is_over() and not entry.preferred.exceeds(entry.valid)
+  }
+
+  claim every entry in result {
+    if entry.address is some(address) {
+      address.prefix == entry.prefix and @identity.addresses(entry.prefix).has(address.bits)
+    }
+  }
+
+  @slots.map(slot => slot.entry())
+}
 
 // Takes an ICMPv6 Router Advertisement, whose checksum, hop limit and sender the caller has
 // checked. Returns an outcome for each of its prefix options, in order.
 pub fn AddressTable.receive(edit self, message: [u8]) -> List<Outcome> fails BadAdvertisement {
+  claim succeeds == is_well_formed(message)
+  claim if fails { identical(self, old self) }
+  claim spares(old @slots, @slots)
+
   // The whole message is read first, so that a bad option at its end changes nothing.
   options = prefix_options(message)
   var outcomes = List<Outcome>()
   for option in options {
+    invariant spares(old @slots, @slots)
+
     outcomes.push(match option {
       :usable(offer) => @take_offer(offer)
       :unusable(reason) => :ignored(reason)
@@ -126,6 +156,8 @@ fn AddressTable.locate(self, address: Address) -> (Size, Held) fails NotHeld {
 }
 
 fn AddressTable.take_offer(edit self, offer: Offer) -> Outcome {
+  claim spares(old @slots, @slots)
+
   if @slots.find_where(slot => slot.prefix == offer.prefix) is some(at) {
     @slots[at].valid = refreshed_valid(@slots[at].valid, offer.valid)
     @slots[at].preferred = offer.preferred
@@ -145,6 +177,11 @@ fn new_slot(identity: Identity, counters: Counters, offer: Offer) -> Slot {
 
 // Returns a counter's address, or none if the attempts have run out.
 fn Identity.hold(self, prefix: Prefix, counter: u64) -> Held? {
+  claim (result is none) == (counter >= @addresses(prefix).size)
+  claim if result is some(held) {
+    held.counter == counter and not held.has_passed and held.is_derived(self, prefix)
+  }
+
   address = derive(@host_secret, prefix, @interface, @network, counter) catch _ { return none }
   Held { address, counter: u8(counter), has_passed: false }
 }
@@ -167,4 +204,35 @@ fn Slot.state(self) -> State {
   held = @held else return :failed
   if not held.has_passed { return :tentative }
   if @preferred.is_over() { :deprecated } else { :preferred }
+}
+
+// The claims are written in terms of these definitions, which are never compiled.
+
+// The address that `derive` gives for each counter, in order.
+spec fn Identity.addresses(self, prefix: Prefix) -> [U128] {
+  usable_among(
+    @host_secret,
+    Link { prefix, interface: @interface, network: @network },
+    max_attempts,
+  )
+}
+
+spec fn Held.is_derived(self, identity: Identity, prefix: Prefix) -> Bool {
+  @address.prefix == prefix and identity.addresses(prefix).get(@counter) == some(@address.bits)
+}
+
+spec fn Slot.is_sound(self, identity: Identity) -> Bool {
+  @prefix.length == 64
+    and not @valid.is_over()
+    and not @preferred.exceeds(@valid)
+    and if @held is some(held) { held.is_derived(identity, @prefix) }
+}
+
+// Whether each prefix still has its place, its address and its two hours.
+spec fn spares(before: [Slot], after: [Slot]) -> Bool {
+  before.size <= after.size and every at in 0..before.size {
+    after[at].prefix == before[at].prefix
+      and after[at].held == before[at].held
+      and after[at].valid.up_to_two_hours() >= before[at].valid.up_to_two_hours()
+  }
 }

@@ -32,17 +32,24 @@ pub type Reason =
   | table_full
 
 internal data Offer { prefix: Prefix, valid: Lifetime, preferred: Lifetime }
+  where prefix.length == 64 and not preferred.exceeds(valid)
 
 internal type PrefixOption = usable(Offer) | unusable(Reason)
 
 // Returns the message's Prefix Information options, in order.
 internal fn prefix_options(message: [u8]) -> List<PrefixOption> fails BadAdvertisement {
+  claim succeeds == is_well_formed(message)
+  claim terminates
+
   if message.size < header_size or message[0] != router_advertisement or message[1] != 0 {
     fail :bad_header
   }
 
   var options = List<PrefixOption>(), at = header_size
   while at < message.size {
+    invariant at <= message.size and options_fit(message, at) == options_fit(message, 16)
+    decreases message.size - at
+
     units = message.get(at + 1) else fail :bad_option(at)
     size = 8 * Int(units)
     if size == 0 or size > message.size - at { fail :bad_option(at) }
@@ -65,4 +72,17 @@ fn read_option(option: [u8]) -> PrefixOption {
   preferred = Lifetime.from_wire(option.load_be32(8))
   if preferred.exceeds(valid) { return :unusable(:preferred_exceeds_valid) }
   :usable(Offer { prefix: Prefix.of_64(high), valid, preferred })
+}
+
+internal spec fn is_well_formed(message: [u8]) -> Bool {
+  message.size >= 16 and message[0] == 134 and message[1] == 0 and options_fit(message, 16)
+}
+
+// Whether the bytes from `at` on are whole options, none of which has size zero.
+spec fn options_fit(message: [u8], at: Int) -> Bool {
+  require at >= 0
+  decreases message.size - at
+
+  if at + 2 > message.size { return at == message.size }
+  message[at + 1] > 0 and options_fit(message, at + 8 * Int(message[at + 1]))
 }

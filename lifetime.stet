@@ -40,7 +40,15 @@ internal fn Lifetime.after(self, elapsed: u64) -> Lifetime {
 
 // Returns an address's valid lifetime once a router has advertised its prefix again.
 internal fn refreshed_valid(left: Lifetime, advertised: Lifetime) -> Lifetime {
+  claim result.up_to_two_hours() >= left.up_to_two_hours()
+  claim not advertised.exceeds(result)
+
   floor = Lifetime.seconds(two_hours)
   if advertised.exceeds(floor) or advertised.exceeds(left) { return advertised }
   if left.exceeds(floor) { floor } else { left }
+}
+
+// Two hours or what's left, whichever is less.
+pub spec fn Lifetime.up_to_two_hours(self) -> Int {
+  if self is :seconds(left) { min(Int(left), 2 * 60 * 60) } else { 2 * 60 * 60 }
 }

@@ -7,6 +7,7 @@ must be proved
 import addr
 import siphash
 import u128 { U128 }
+import ./address_table { AddressTable, Entry }
 import ./candidates { Link, Secret, candidate_spec, message_spec }
 import ./prefix { Prefix, bit, wire_bit, written_prefix }
 import ./reserved { is_reserved_spec, is_subnet_anycast, is_subnet_router_anycast }
@@ -194,6 +195,46 @@ pub fn refusal_is_final(host_secret: Secret, link: Link, earlier: u64, later: u6
   _ = derive(host_secret, link.prefix, link.interface, link.network, earlier)
 }
 
+// Whatever bytes arrive, the listing keeps each address in its place, with two hours or what it had
+// left. One that passed detection isn't sent back to it. This returns the listing after the
+// message.
+pub fn no_advertisement_takes_an_address(
+  edit addresses: AddressTable,
+  message: [u8],
+) -> List<Entry> {
+  spec before = (old addresses).entries()
+
+  claim result.size >= before.size
+  claim every at in 0..before.size {
+    result[at].prefix == before[at].prefix
+      and result[at].address == before[at].address
+      and (result[at].state == :tentative) == (before[at].state == :tentative)
+      and result[at].valid.up_to_two_hours() >= before[at].valid.up_to_two_hours()
+  }
+
+  _ = addresses.receive(message) catch _ {}
+  addresses.entries()
+}
+
+// Any address that a table lists is in the entry's /64, and outside README.md's four ranges.
+pub fn lists_only_safe_addresses(addresses: AddressTable, at: Size) -> Entry? {
+  claim if result is some(entry) and entry.address is some(address) {
+    entry.prefix.length == 64
+      and address.bits.high == entry.prefix.bits.high
+      and 0 < address.bits.low < 0xffff_ffff_ffff_ff80
+      and not (0xfdff_ffff_ffff_ff80 <= address.bits.low <= 0xfdff_ffff_ffff_ffff)
+      and not (0x0200_5eff_fe00_0000 <= address.bits.low <= 0x0200_5eff_feff_ffff)
+  }
+
+  listed = try addresses.entries().get(at)
+  if listed.address is some(address) {
+    proof a_64_is_the_high_half(address.prefix, address.bits)
+    proof reserved_on_a_64(address.bits)
+  }
+
+  listed
+}
+
 // Two networks never share a hash's input, however their names are chosen.
 pub proof fn messages_are_unambiguous(a: Link, b: Link, attempts: (u8, u8), halves: (u8, u8)) {
   require message_spec(a, attempts.0, halves.0) == message_spec(b, attempts.1, halves.1)
@@ -249,6 +290,15 @@ proof fn first_usable_comes_first(host_secret: Secret, link: Link, attempts: Int
 proof fn reserved_on_a_64(address: U128) {
   claim is_subnet_router_anycast(address, 64) == (address.low == 0)
   claim is_subnet_anycast(address, 64) == (address.low >= 0xffff_ffff_ffff_ff80)
+}
+
+proof fn a_64_is_the_high_half(prefix: Prefix, address: U128) {
+  claim if prefix.length == 64 and prefix.begins(address) { address.high == prefix.bits.high } by {
+    spec difference = address.high ^ prefix.bits.high
+    if difference != 0 {
+      prove bit(address, difference.leading_zeros()) != bit(prefix.bits, difference.leading_zeros())
+    }
+  }
 }
 
 proof fn a_prefix_has_one_form(a: Prefix, b: Prefix) {
