@@ -108,12 +108,15 @@ pub fn AddressTable.receive(edit self, message: [u8]) -> List<Outcome> fails Bad
   claim succeeds == is_well_formed(message)
   claim if fails { identical(self, old self) }
   claim spares(old @slots, @slots)
+  claim @identity == old @identity and identical(@counters, old @counters)
+  claim every at in old @slots.size..@slots.size { @is_at_start(@slots[at]) }
 
   // The whole message is read first, so that a bad option at its end changes nothing.
   options = prefix_options(message)
   var outcomes = List<Outcome>()
   for option in options {
     invariant spares(old @slots, @slots)
+    invariant every at in old @slots.size..@slots.size { @is_at_start(@slots[at]) }
 
     outcomes.push(match option {
       :usable(offer) => @take_offer(offer)
@@ -127,12 +130,21 @@ pub fn AddressTable.receive(edit self, message: [u8]) -> List<Outcome> fails Bad
 // Counts the lifetimes down by the seconds that have passed since the last call, and drops the
 // prefixes that are no longer valid.
 pub fn AddressTable.elapse(edit self, seconds: u64) {
+  claim every slot in @slots { (old self).lists(slot.prefix) }
+
   @slots = @slots.map(slot => slot.after(seconds)).filter(slot => not slot.valid.is_over())
 }
 
 // Records that an address passed duplicate address detection. Its prefix will start at this address
 // whenever it returns, so store what `save` gives before you use it.
 pub fn AddressTable.report_passed(edit self, address: Address) fails NotHeld {
+  claim succeeds == (old self).holds(address)
+  claim if fails { identical(self, old self) }
+  claim if succeeds { @start(address.prefix) == some(address.bits) }
+  claim every other: Prefix {
+    if other.length == 64 and other != address.prefix { @start(other) == (old self).start(other) }
+  }
+
   (at, held) = @locate(address)
   @slots[at].held = Held { ..held, has_passed: true }
   @counters.set(address.prefix, held.counter)
@@ -141,6 +153,9 @@ pub fn AddressTable.report_passed(edit self, address: Address) fails NotHeld {
 // Replaces an address that another host has, whatever its state, with the next counter's. If there
 // isn't one, the prefix stays as failed.
 pub fn AddressTable.report_duplicate(edit self, address: Address) -> Retry fails NotHeld {
+  claim succeeds == (old self).holds(address)
+  claim if fails { identical(self, old self) }
+
   (at, held) = @locate(address)
   next = @identity.hold(address.prefix, u64(held.counter) + 1)
   @slots[at].held = next
@@ -157,6 +172,7 @@ fn AddressTable.locate(self, address: Address) -> (Size, Held) fails NotHeld {
 
 fn AddressTable.take_offer(edit self, offer: Offer) -> Outcome {
   claim spares(old @slots, @slots)
+  claim every at in old @slots.size..@slots.size { @is_at_start(@slots[at]) }
 
   if @slots.find_where(slot => slot.prefix == offer.prefix) is some(at) {
     @slots[at].valid = refreshed_valid(@slots[at].valid, offer.valid)
@@ -226,6 +242,36 @@ spec fn Slot.is_sound(self, identity: Identity) -> Bool {
     and not @valid.is_over()
     and not @preferred.exceeds(@valid)
     and if @held is some(held) { held.is_derived(identity, @prefix) }
+}
+
+internal spec fn AddressTable.is_for(self, host_secret: Secret, link: Link) -> Bool {
+  @identity.host_secret == host_secret
+    and @identity.interface == link.interface
+    and @identity.network == link.network
+}
+
+internal spec fn AddressTable.holds(self, address: Address) -> Bool {
+  any slot in @slots { slot.held is some(held) and held.address == address }
+}
+
+// The address that a prefix would get if it were added now.
+internal spec fn AddressTable.start(self, prefix: Prefix) -> U128? {
+  @identity.addresses(prefix).get(@counters.get(prefix))
+}
+
+internal spec fn AddressTable.lists(self, prefix: Prefix) -> Bool {
+  any slot in @slots { slot.prefix == prefix }
+}
+
+// Whether a prefix is at its start, if it's listed at all.
+internal spec fn AddressTable.is_starting(self, prefix: Prefix) -> Bool {
+  every slot in @slots {
+    if slot.prefix == prefix { @is_at_start(slot) }
+  }
+}
+
+spec fn AddressTable.is_at_start(self, slot: Slot) -> Bool {
+  slot.held?.address.bits == @start(slot.prefix)
 }
 
 // Whether each prefix still has its place, its address and its two hours.

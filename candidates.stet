@@ -72,6 +72,8 @@ fn hash(host_secret: Secret, link: Link, attempt: u8, half: u8) -> u64 {
 // 2, then each name after its size in 8 bytes, and then the body. No candidate's message begins
 // with 2, so a tag says nothing about any address. A change to this loses every host's counters.
 internal fn tag(host_secret: Secret, interface: [u8], network: [u8], body: [u8]) -> u64 {
+  claim result == tag_spec(host_secret, interface, network, body)
+
   var message: List<u8> = [saved_counters]
   message.put_be64(u64(interface.size))
   message.extend(interface)
@@ -104,4 +106,17 @@ internal spec fn message_spec(link: Link, attempt: u8, half: u8) -> [u8] {
     + big_endian_bytes(link.interface.size, 8)
     + link.interface
     + link.network
+}
+
+internal spec fn tag_spec(host_secret: Secret, interface: [u8], network: [u8], body: [u8]) -> u64 {
+  siphash.siphash_spec(host_secret.bytes(), tag_message_spec(interface, network, body), 2, 4)
+}
+
+internal spec fn tag_message_spec(interface: [u8], network: [u8], body: [u8]) -> [u8] {
+  [2]
+    + big_endian_bytes(interface.size, 8)
+    + interface
+    + big_endian_bytes(network.size, 8)
+    + network
+    + body
 }

@@ -4,7 +4,7 @@
 // candidates.stet describes. The secret and the names only reach them through the tag.
 
 import bytes { Bytes }
-import ./candidates { Secret, tag }
+import ./candidates { Secret, tag, tag_spec }
 import ./prefix { Prefix }
 
 const tag_size = 8
@@ -33,6 +33,8 @@ internal fn Counters.set(edit self, prefix: Prefix, counter: u8) {
 }
 
 internal fn Counters.save(self, host_secret: Secret, interface: [u8], network: [u8]) -> List<u8> {
+  claim is_tagged(host_secret, interface, network, result) and @is_saved_in(result)
+
   var saved = bytes.encode(self)
   saved.put_be64(tag(host_secret, interface, network, saved))
   saved
@@ -44,8 +46,30 @@ internal fn Counters.restore(
   network: [u8],
   saved: [u8],
 ) -> Counters fails BadSave {
+  claim if succeeds { is_tagged(host_secret, interface, network, saved) }
+  claim every counters: Counters {
+    if is_tagged(host_secret, interface, network, saved) and counters.is_saved_in(saved) {
+      succeeds and result == counters
+    }
+  }
+
   if saved.size < tag_size { fail BadSave {} }
   body = saved[..saved.size - tag_size]
   if saved.load_be64(body.size) != tag(host_secret, interface, network, body) { fail BadSave {} }
   bytes.try_decode<Counters>(body) else fail BadSave {}
+}
+
+internal spec fn is_tagged(
+  host_secret: Secret,
+  interface: [u8],
+  network: [u8],
+  saved: [u8],
+) -> Bool {
+  saved.size >= 8
+    and saved[saved.size - 8..]
+      == big_endian_bytes(tag_spec(host_secret, interface, network, saved[..saved.size - 8]), 8)
+}
+
+internal spec fn Counters.is_saved_in(self, saved: [u8]) -> Bool {
+  saved.size >= 8 and bytes.spells(saved[..saved.size - 8], self)
 }

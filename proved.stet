@@ -235,6 +235,89 @@ pub fn lists_only_safe_addresses(addresses: AddressTable, at: Size) -> Entry? {
   listed
 }
 
+// A restart is never refused the bytes that were saved, and they give each prefix its old start.
+pub fn restarted(addresses: AddressTable, host_secret: Secret, link: Link) -> AddressTable {
+  proved require addresses.is_for(host_secret, link)
+
+  claim succeeds and result.is_for(host_secret, link)
+  claim succeeds and result.start(link.prefix) == addresses.start(link.prefix)
+  claim succeeds and result.entries().size == 1
+  claim succeeds and result.is_starting(link.prefix)
+
+  AddressTable.restore(host_secret, link.interface, link.network, addresses.save())
+}
+
+pub type Step = receive(List<u8>) | elapse(u64) | passed(Address) | duplicate(Address) | restart
+
+// Through any history, a prefix that comes back into the listing has the address that last passed
+// detection there.
+pub fn returns_to_the_address_that_passed(
+  host_secret: Secret,
+  link: Link,
+  history: [Step],
+) -> Bool {
+  claim succeeds and result
+
+  var addresses = AddressTable.new(host_secret, link.interface, link.network)
+  var last_passed: U128? = none
+  for step in history {
+    invariant addresses.is_for(host_secret, link)
+    invariant last_passed is none
+      or (link.prefix.length == 64 and addresses.start(link.prefix) == last_passed)
+
+    was_absent = step is :restart or addresses.entries().all(entry => entry.prefix != link.prefix)
+    if take_step(edit addresses, host_secret, link, step) is some(address) {
+      last_passed = address.bits
+    }
+
+    if was_absent and last_passed is some(bits) {
+      for entry in addresses.entries() {
+        if entry.prefix == link.prefix and entry.address?.bits != some(bits) { return false }
+      }
+    }
+  }
+
+  true
+}
+
+// Returns the address that passed detection in this step, if it has the link's prefix.
+fn take_step(
+  edit addresses: AddressTable,
+  host_secret: Secret,
+  link: Link,
+  step: Step,
+) -> Address? {
+  proved require addresses.is_for(host_secret, link)
+
+  claim succeeds and addresses.is_for(host_secret, link)
+  claim if succeeds and link.prefix.length == 64 {
+    addresses.start(link.prefix)
+      == if result is some(address) {
+        some(address.bits)
+      } else {
+        (old addresses).start(link.prefix)
+      }
+  }
+
+  claim if succeeds and result is not none { link.prefix.length == 64 }
+  claim if step is :restart or not (old addresses).lists(link.prefix) {
+    addresses.is_starting(link.prefix)
+  }
+
+  match step {
+    :receive(message) => _ = addresses.receive(message) catch _ {}
+    :elapse(seconds) => addresses.elapse(seconds)
+    :duplicate(address) => _ = addresses.report_duplicate(address) catch _ {}
+    :passed(address) => {
+      addresses.report_passed(address) catch _ { return none }
+      if address.prefix == link.prefix { return address }
+    }
+    :restart => addresses = restarted(addresses, host_secret, link)
+  }
+
+  none
+}
+
 // Two networks never share a hash's input, however their names are chosen.
 pub proof fn messages_are_unambiguous(a: Link, b: Link, attempts: (u8, u8), halves: (u8, u8)) {
   require message_spec(a, attempts.0, halves.0) == message_spec(b, attempts.1, halves.1)
