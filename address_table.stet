@@ -153,8 +153,19 @@ pub fn AddressTable.report_passed(edit self, address: Address) fails NotHeld {
 // Replaces an address that another host has, whatever its state, with the next counter's. If there
 // isn't one, the prefix stays as failed.
 pub fn AddressTable.report_duplicate(edit self, address: Address) -> Retry fails NotHeld {
+  spec offered = (old @identity).addresses(address.prefix)
+
   claim succeeds == (old self).holds(address)
   claim if fails { identical(self, old self) }
+  claim if succeeds {
+    any counter in 0..offered.size {
+      offered[counter] == address.bits and match result {
+        :next(replacement) =>
+          offered.get(counter + 1) == some(replacement.bits) and @holds(replacement)
+        :exhausted => counter == offered.size - 1
+      }
+    }
+  }
 
   (at, held) = @locate(address)
   next = @identity.hold(address.prefix, u64(held.counter) + 1)

@@ -8,7 +8,7 @@ import addr
 import siphash
 import u128 { U128 }
 import ./address_table { AddressTable, Entry }
-import ./candidates { Link, Secret, candidate_spec, message_spec }
+import ./candidates { Link, Secret, candidate_spec, message_spec, tag_message_spec }
 import ./prefix { Prefix, bit, wire_bit, written_prefix }
 import ./reserved { is_reserved_spec, is_subnet_anycast, is_subnet_router_anycast }
 import ./stableiid { Address, derive, max_attempts, usable_among }
@@ -324,6 +324,22 @@ pub proof fn messages_are_unambiguous(a: Link, b: Link, attempts: (u8, u8), halv
 
   claim attempts.0 == attempts.1 and halves.0 == halves.1
   claim a.prefix == b.prefix and a.interface == b.interface and a.network == b.network
+}
+
+// Saved bytes never show the hash behind one of the host's addresses, on any network.
+pub proof fn a_tag_is_no_candidate(saved_on: Link, body: [u8], link: Link, attempt: u8, half: u8) {
+  require half <= 1
+
+  claim tag_message_spec(saved_on.interface, saved_on.network, body)
+    != message_spec(link, attempt, half)
+}
+
+// Nor do two sets of names or counters share a tag's input.
+pub proof fn tags_are_unambiguous(a: Link, b: Link, a_body: [u8], b_body: [u8]) {
+  require tag_message_spec(a.interface, a.network, a_body)
+    == tag_message_spec(b.interface, b.network, b_body)
+
+  claim a.interface == b.interface and a.network == b.network and a_body == b_body
 }
 
 proof fn usable_are_distinct(host_secret: Secret, link: Link, attempts: Int) {
