@@ -1,5 +1,5 @@
 # stableiid
-A Stet package that gives a host stable, opaque IPv6 addresses, by the method of RFC 7217. The host's interface identifier stays the same on one network, changes between networks, and doesn't reveal its hardware address.
+A Stet package that gives a host stable, opaque IPv6 addresses, by the method of RFC 7217. The host's interface identifier stays the same on one network, changes between networks, and doesn't reveal its hardware address. You can derive one address at a time, or have an [address table](#the-address-table) keep them all, from router advertisements to restarts.
 
 Add it to your project with `stet add path/to/this/folder net/stableiid`. It uses no files, clock or network, and needs no grants.
 
@@ -27,6 +27,99 @@ The package tells networks apart only by their prefix and their name. Every link
 | `derive(secret, prefix, interface, network, counter)` | Returns the `Address`, or fails with `Exhausted`. The names can be any bytes. |
 | `address.bits`, `address.bytes()`, `"{address}"` | The full address, as a `U128`, 16 bytes or text. |
 | `address.identifier()` | The part after the prefix, as a `U128`. |
+
+## The address table
+An `AddressTable` keeps a host's addresses for one secret, interface and network. It reads router advertisements, times the lifetimes, and remembers which counters worked. You still own the clock, the files and the network.
+
+This host reads an advertisement from a file, and its arguments stand for the addresses that its neighbors have.
+
+```stet
+import io
+import net/stableiid { AddressTable, Secret }
+
+// Each interface and network needs its own file.
+const counters_file = "wlan0-home.counters"
+
+fn open_table(host_secret: Secret) -> AddressTable {
+  // Only a missing file means a first start. Carrying on after another error could move an address.
+  saved = io.read(counters_file) catch io.Error { reason: :missing, .. } {
+    return AddressTable.new(host_secret, interface: "wlan0", network: "home")
+  }
+
+  AddressTable.restore(host_secret, interface: "wlan0", network: "home", saved: saved)
+}
+
+fn detect_duplicates(edit addresses: AddressTable) {
+  loop {
+    entry = addresses.entries().first_where(listed => listed.state == :tentative) else return
+    address = entry.address else panic("only a failed prefix has no address")
+
+    // A real host sends a neighbor solicitation here, and waits for an answer.
+    if Env.args().any(taken => "{taken}" == "{address}") {
+      if addresses.report_duplicate(address) is :exhausted { Log.line("{entry.prefix} failed") }
+    } else {
+      addresses.report_passed(address)
+      io.save(counters_file, addresses.save())  // Do this before the address is used.
+    }
+  }
+}
+
+fn main() {
+  var addresses = open_table(Secret.from_bytes(io.read("host.key", max_bytes: 16)))
+  detect_duplicates(edit addresses)
+
+  // For each advertisement, check its checksum, hop limit and sender, and then pass it in.
+  message = io.read("advertisement.bin", max_bytes: 65535)
+  _ = addresses.receive(message) catch e { Log.line("dropped an advertisement: {e}") }
+  detect_duplicates(edit addresses)
+
+  // Tell the table what time has passed before each other call. Here a minute has.
+  addresses.elapse(60)
+  for entry in addresses.entries() {
+    if entry.address is some(address) {
+      Console.print("{address} {entry.state.name} {entry.valid}/{entry.preferred}")
+    }
+  }
+}
+```
+
+If a neighbor has the host's first address, it moves to the next, and it's still there after a restart, when the neighbor has left:
+
+    $ host 2001:db8:1:2:85cc:22a3:2f1b:43f9
+    fe80::de91:fc22:895a:ed27 preferred forever/forever
+    2001:db8:1:2:a07f:3eb6:c17e:f7f1 preferred 86340/14340
+    $ host
+    fe80::de91:fc22:895a:ed27 preferred forever/forever
+    2001:db8:1:2:a07f:3eb6:c17e:f7f1 preferred 86340/14340
+
+| Call | What it does |
+|-|-|
+| `AddressTable.new(secret, interface, network)` | Opens a table that has just the address for `fe80::/64`, which lasts forever. |
+| `AddressTable.restore(secret, interface, network, saved)` | The same, with the counters that were saved. It fails with `BadSave` if the bytes are damaged, or were saved under another secret, interface or network. |
+| `receive(message)` | Takes a Router Advertisement, from its ICMPv6 type byte on. Returns `:added`, `:refreshed` or `:ignored(reason)` for each Prefix Information option. It fails with `BadAdvertisement` if the header is wrong or short, or any option has size zero or runs past the end. |
+| `elapse(seconds)` | Counts the lifetimes down. A prefix leaves when its valid lifetime reaches 0. If you call it often, carry the fractions of a second over yourself. |
+| `report_passed(address)` | Records that an address passed duplicate address detection, and remembers its counter. |
+| `report_duplicate(address)` | Replaces an address with the next counter's, which is tentative and has the same lifetimes. Returns `:next(address)`, or `:exhausted` if there's none. Both reports fail with `NotHeld` for an address that the table doesn't hold. |
+| `entries()` | Lists each `prefix` with its `address`, `state`, and `valid` and `preferred` lifetimes, in the order added. A lifetime is `:seconds(n)` or `:forever`. |
+| `save()` | Returns the bytes to store, which only `report_passed` changes. |
+
+A call that fails changes nothing. An address is `:tentative` until it passes. Then it's `:preferred` while it has any preferred lifetime left, and otherwise `:deprecated`. A prefix whose attempts ran out is `:failed`, and has no address, until it leaves.
+
+An option is ignored for the first of these reasons that applies:
+
+| Reason | The option |
+|-|-|
+| `:wrong_size` | Isn't 32 bytes |
+| `:not_autonomous` | Doesn't have the autonomous flag |
+| `:not_a_64` | Isn't for a /64 |
+| `:link_local_or_multicast` | Is for a prefix in `fe80::/10` or `ff00::/8` |
+| `:preferred_exceeds_valid` | Has a longer preferred lifetime than its valid one |
+| `:new_but_expired` | Is for a new prefix, with a valid lifetime of 0 |
+| `:table_full` | Is for a new prefix, when the table has 16, counting link-local |
+
+A refresh keeps the address and whether it passed, and replaces the preferred lifetime. It replaces the valid lifetime if the advertised one exceeds two hours or what's left. Otherwise that becomes the smaller of those two.
+
+A prefix that's added starts at the counter that last passed there, even if it has left since, or else at 0. The saved bytes hold those counters and no lifetimes, so after a restart the host waits for an advertisement and runs detection again. They grow by about 10 bytes for each prefix that passed after a collision, and anyone who can read them can see those prefixes. They end with a 64-bit SipHash tag, and don't contain the secret or the names.
 
 ## How an address is chosen
 Each of 256 attempts hashes the inputs with SipHash-2-4, keyed by the secret, to make a candidate. candidates.stet gives the exact bytes. Counter 0 gets the first candidate that isn't reserved, counter 1 gets the next that's neither reserved nor a repeat, and so on. These identifiers are reserved:
@@ -62,19 +155,32 @@ For every secret, prefix, pair of names and counter:
 - Different prefixes, names or attempts never give SipHash the same message.
 - Nothing in the package panics, short of running out of memory.
 
+For every address table, and whatever bytes arrive:
+- No advertisement takes away or changes an address, sends it back to detection, or cuts its valid lifetime below two hours or what it had left, whichever is less.
+- After any history of advertisements, time, reports and restarts, a prefix that comes back into the listing has the address that last passed detection there. That's for a restart from the latest saved bytes, which are never refused.
+- Each listed address is one that `derive` gives for its prefix. It's inside that /64, and isn't reserved.
+- The listing has at most 16 prefixes, and none twice. None has expired, or has a longer preferred lifetime than its valid one.
+- A message is refused exactly when its header or an option's size is bad, and a report exactly when the table doesn't hold the address. A refusal changes nothing.
+- A duplicate is replaced by the next counter's address, and the attempts run out only when there's none.
+- Saved bytes are opened only if their tag is right. The tag's input differs for different names or counters, and is never the input of an address's hash.
+
 The laws that span several calls are in proved.stet. `stet prove` refuses a claim that's left to tests, there or in any of the package's other modules, and test/must_be_proved.sh checks that it does.
 
 ### Where the proofs stop
 - They rely on std's own claims. So "what a text spells" is std's grammar for addresses, and "SipHash" is std's definition of it.
 - "Reserved" means the table above. Nothing checks that table against the RFCs.
 - They're about this version. If a later one changed the hashed message and its definition together, only the tests' fixed examples and model would notice that hosts had new addresses.
-- They don't cover the demo or the benchmark.
+- They don't cover the demo, the benchmark or this page's examples, or whether your host stores the saved bytes.
 
 ## What's only tested
 - That the addresses agree with OpenSSL's SipHash on fixed examples, and with a slow model at every prefix length.
 - That std reads unusual spellings of a prefix as a person would, on examples worked out by hand.
 - Which error a bad secret or prefix gets, and the errors' wording.
 - That identifiers differ between networks with different prefixes or names, and don't reveal their inputs. The package is never given the hardware address, unless you use it as a name, and names only reach the identifier through the hash. The tests check that each input bit scrambles a /64's whole identifier. Real privacy rests on SipHash's strength, on a random secret that stays secret, and on a long identifier.
+- Which options the table takes, the reasons that it gives, the lifetimes that it reads, refreshes and counts down, its states, and the order of its listing once a prefix has left. These are compared with worked examples, and with a slow model on random runs.
+- That saved bytes are refused when they're cut short, have any one bit flipped, or meet another secret or name. In general that rests on SipHash, and so does their not revealing the secret: wrong bytes have about one chance in 2^64 of being opened.
+- That the saved bytes keep their format, and don't grow for prefixes that never collided.
+- That the host above prints what's shown.
 - That the demo makes a random secret which other users can't read, and makes only one when several first runs start at once. An address that it printed survives a power loss, even if the run that made the secret crashed or met a disk error.
 
 No rule is left to a check at run time. Nothing checks that the secret is handled in constant time. The package doesn't wipe it from memory either: for that, put `must wipe memory` at the top of your program's main file, since the line has no effect in a package.

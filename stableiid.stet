@@ -3,6 +3,8 @@
 //     host_secret = stableiid.Secret.from_bytes(stored_bytes)
 //     prefix = stableiid.Prefix.parse("2001:db8:1:2::/64")
 //     address = stableiid.derive(host_secret, prefix, interface: "wlan0", network: "home", counter: 0)
+//
+// An AddressTable keeps all of a host's addresses on one network, and chooses the counters itself.
 
 pub module
 
