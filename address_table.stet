@@ -3,7 +3,7 @@
 import u128 { U128 }
 import ./advertisement { BadAdvertisement, Offer, Reason, is_well_formed, prefix_options }
 import ./candidates { Link, Secret }
-import ./counters { BadSave, Counters }
+import ./counters { BadSave, Counters, is_tagged }
 import ./lifetime { Lifetime, refreshed_valid }
 import ./prefix { Prefix }
 import ./stableiid { Address, derive, max_attempts, usable_among }
@@ -61,6 +61,8 @@ pub fn AddressTable.restore(
   network: [u8],
   saved: [u8],
 ) -> AddressTable fails BadSave uses nothing {
+  claim if succeeds { is_tagged(host_secret, interface, network, saved) }
+
   open(host_secret, interface, network, Counters.restore(host_secret, interface, network, saved))
 }
 
@@ -84,6 +86,10 @@ pub fn AddressTable.save(self) -> List<u8> {
 // Lists the prefixes in the order that they were added.
 pub fn AddressTable.entries(self) -> List<Entry> {
   claim result.size <= 16
+  claim every address: Address {
+    @holds(address) == any entry in result { entry.address == some(address) }
+  }
+
   claim every i in 0..result.size {
     every j in 0..i { result[j].prefix != result[i].prefix }
   }
@@ -160,9 +166,10 @@ pub fn AddressTable.report_duplicate(edit self, address: Address) -> Retry fails
   claim if succeeds {
     any counter in 0..offered.size {
       offered[counter] == address.bits and match result {
-        :next(replacement) =>
-          offered.get(counter + 1) == some(replacement.bits) and @holds(replacement)
-        :exhausted => counter == offered.size - 1
+        :next(replacement) => offered.get(counter + 1) == some(replacement.bits)
+          and replacement.prefix == address.prefix
+          and @holds(replacement)
+        :exhausted => counter == offered.size - 1 and not @holds(address)
       }
     }
   }

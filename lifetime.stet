@@ -19,9 +19,15 @@ internal fn Lifetime.from_wire(field: u32) -> Lifetime {
   if field == 0xffff_ffff { :forever } else { :seconds(field) }
 }
 
-internal fn Lifetime.is_over(self) -> Bool { self is :seconds(0) }
+internal fn Lifetime.is_over(self) -> Bool {
+  claim result == (@length() == 0)
+
+  self is :seconds(0)
+}
 
 internal fn Lifetime.exceeds(self, other: Lifetime) -> Bool {
+  claim result == (@length() > other.length())
+
   match (self, other) {
     (_, :forever) => false
     (:forever, :seconds(_)) => true
@@ -48,7 +54,10 @@ internal fn refreshed_valid(left: Lifetime, advertised: Lifetime) -> Lifetime {
   if left.exceeds(floor) { floor } else { left }
 }
 
-// Two hours or what's left, whichever is less.
-pub spec fn Lifetime.up_to_two_hours(self) -> Int {
-  if self is :seconds(left) { min(Int(left), 2 * 60 * 60) } else { 2 * 60 * 60 }
+// The seconds that are left, where forever is more than a router can count.
+spec fn Lifetime.length(self) -> Int {
+  if self is :seconds(left) { left } else { 1 << 32 }
 }
+
+// Two hours or what's left, whichever is less.
+pub spec fn Lifetime.up_to_two_hours(self) -> Int { min(@length(), 2 * 60 * 60) }
