@@ -121,9 +121,6 @@ pub fn AddressTable.receive(edit self, message: [u8]) -> List<Outcome> fails Bad
   options = prefix_options(message)
   var outcomes = List<Outcome>()
   for option in options {
-    invariant spares(old @slots, @slots)
-    invariant every at in old @slots.size..@slots.size { @is_at_start(@slots[at]) }
-
     outcomes.push(match option {
       :usable(offer) => @take_offer(offer)
       :unusable(reason) => :ignored(reason)

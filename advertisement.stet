@@ -47,6 +47,7 @@ internal fn prefix_options(message: [u8]) -> List<PrefixOption> fails BadAdverti
 
   var options = List<PrefixOption>(), at = header_size
   while at < message.size {
+    // The options so far are whole, so the rest decide whether the message is.
     invariant at <= message.size and options_fit(message, at) == options_fit(message, 16)
     decreases message.size - at
 

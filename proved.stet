@@ -261,7 +261,6 @@ pub fn returns_to_the_address_that_passed(
   var addresses = AddressTable.new(host_secret, link.interface, link.network)
   var last_passed: U128? = none
   for step in history {
-    invariant addresses.is_for(host_secret, link)
     invariant last_passed is none
       or (link.prefix.length == 64 and addresses.start(link.prefix) == last_passed)
 
