@@ -1,8 +1,7 @@
 # Notes
 
 ## Open questions about the spec
-- **Should the remembered counters have a limit?** They have none, since forgetting one would break rule 9. But a hostile neighbor can advertise one prefix after another and contest each one's first address, and each adds to the table's memory and to the saved bytes for good.
-- **Should a prefix ever go back to a lower counter?** It never does. So a neighbor that contests 255 addresses and lets the last one pass leaves that prefix a single attempt, even after a restart. The host's only remedy is to open a table without the saved bytes.
+- **Should a limit under two hours override rule 8?** It doesn't. The ticket says that a refresh gives a prefix no more than the limit, but rule 8, which it doesn't name, forbids an advertisement to cut a valid lifetime below two hours or what's left. They clash only when the limit is under 7200 and the prefix has more than the limit left, from before it was set or lowered. There rule 8 is kept: with 86400 left and a limit of 3600, a refresh leaves 7200/3600, and not 3600/3600. No refresh raises that 7200, so it counts down to the limit.
 
 ## Rules that must always hold
 1. My address on a network stays the same, for as long as my secret and inputs do.
@@ -16,6 +15,8 @@
 9. When a prefix returns, after expiry or a restart, I get the address that last passed detection there.
 10. The table never gives me a reserved address, or one outside its prefix.
 11. The bytes that I store don't reveal my secret, and don't grow for prefixes that never collided.
+12. While I have a limit, no advertisement raises a lifetime of mine above it.
+13. A table with no limit answers just as it did before there were limits.
 
 ## Other rules
 - A counter of n means that the addresses for counters 0 to n - 1 were found in use. A host that knows an address is taken for another reason asks again with the next counter.
@@ -28,6 +29,8 @@
 - The table reads only the first two bytes of an advertisement's header, so a router lifetime of 0 doesn't stop its prefixes from being taken. A message may have no options, and may be of any length.
 - Each option sees what the earlier ones in its message did, so a prefix that's named twice is added and then refreshed.
 - Lifetimes count down in every state. A failed prefix is refreshed like any other, and counts toward the 16. A failed fe80::/64 stays failed until the table is opened again.
+- A limit is from 1 to 4294967294 seconds, and any other is refused. It cuts both lifetimes of an option that's taken, but options are ignored by their lifetimes as advertised. Setting, changing or lifting it doesn't change the listing, and it isn't saved.
+- Any number of counters is remembered, and a prefix's remembered counter never goes back to a lower one.
 - Reporting that an address passed a second time changes nothing.
 - Reporting a duplicate doesn't change the remembered counter, so a prefix that returns can start at an address that has collided since it passed.
 - Empty saved bytes are refused as damaged. A refusal doesn't say whether the bytes were damaged or saved under other inputs.
