@@ -9,6 +9,7 @@ import ./prefix { Prefix }
 import ./stableiid { Address, derive, max_attempts, usable_among }
 
 const max_prefixes = 16
+const max_limit = 0xffff_fffe  // The longest lifetime that a router can give, short of forever.
 const link_local: u64 = 0xfe80 << 48
 
 pub type State = tentative | preferred | deprecated | failed
@@ -34,7 +35,17 @@ pub NotHeld is Shown {
   fn text(self) -> Text { "the table doesn't hold {@address}" }
 }
 
-pub type AddressTable { identity: Identity, slots: List<Slot>, counters: Counters }
+pub data BadLimit { seconds: Int }
+
+pub BadLimit is Shown {
+  fn text(self) -> Text {
+    "a limit is from 1 to {max_limit} seconds, and not {@seconds}"
+  }
+}
+
+// `limit` is forever when the host hasn't set one.
+pub type AddressTable { identity: Identity, slots: List<Slot>, counters: Counters, limit: Lifetime }
+  claim not @limit.is_over()
   claim @slots.size <= 16
   claim every slot in @slots { slot.is_sound(@identity) }
   claim every i in 0..@slots.size {
@@ -75,13 +86,23 @@ fn open(
   identity = Identity { host_secret, interface: copy interface, network: copy network }
   offer = Offer { prefix: Prefix.of_64(link_local), valid: :forever, preferred: :forever }
   first = new_slot(identity, counters, offer)
-  AddressTable { identity, slots: [first], counters }
+  AddressTable { identity, slots: [first], counters, limit: :forever }
 }
 
 // Returns the bytes for the host to store. Only `report_passed` changes them.
 pub fn AddressTable.save(self) -> List<u8> {
   @counters.save(@identity.host_secret, @identity.interface, @identity.network)
 }
+
+// Limits the lifetimes that advertisements give from now on. A prefix that's already listed keeps
+// its own until it's next advertised, and even then keeps its two hours. The limit isn't saved.
+pub fn AddressTable.set_limit(edit self, seconds: Int) fails BadLimit {
+  if not (1 <= seconds <= max_limit) { fail BadLimit { seconds } }
+  @limit = :seconds(u32(seconds))
+}
+
+// Lets advertisements give any lifetime again.
+pub fn AddressTable.lift_limit(edit self) { @limit = :forever }
 
 // Lists the prefixes in the order that they were added.
 pub fn AddressTable.entries(self) -> List<Entry> {
@@ -189,15 +210,23 @@ fn AddressTable.take_offer(edit self, offer: Offer) -> Outcome {
   claim spares(old @slots, @slots)
   claim every at in old @slots.size..@slots.size { @is_at_start(@slots[at]) }
 
+  // The offer is cut before the two-hour rule sees it. Otherwise a short limit would let any
+  // advertisement take those two hours away.
+  limited = Offer {
+    ..offer,
+    valid: offer.valid.cut_to(@limit),
+    preferred: offer.preferred.cut_to(@limit),
+  }
+
   if @slots.find_where(slot => slot.prefix == offer.prefix) is some(at) {
-    @slots[at].valid = refreshed_valid(@slots[at].valid, offer.valid)
-    @slots[at].preferred = offer.preferred
+    @slots[at].valid = refreshed_valid(@slots[at].valid, limited.valid)
+    @slots[at].preferred = limited.preferred
     return :refreshed
   }
 
   if offer.valid.is_over() { return :ignored(:new_but_expired) }
   if @slots.size >= max_prefixes { return :ignored(:table_full) }
-  @slots.push(new_slot(@identity, @counters, offer))
+  @slots.push(new_slot(@identity, @counters, limited))
   :added
 }
 

@@ -35,6 +35,10 @@ internal fn Lifetime.exceeds(self, other: Lifetime) -> Bool {
   }
 }
 
+internal fn Lifetime.cut_to(self, limit: Lifetime) -> Lifetime {
+  if @exceeds(limit) { limit } else { self }
+}
+
 // Returns what's left once this many seconds have passed.
 internal fn Lifetime.after(self, elapsed: u64) -> Lifetime {
   match self {

@@ -32,6 +32,7 @@ pub type State = address_table.State
 pub type Outcome = address_table.Outcome
 pub type Retry = address_table.Retry
 pub type NotHeld = address_table.NotHeld
+pub type BadLimit = address_table.BadLimit
 pub type Lifetime = lifetime.Lifetime
 pub type Reason = advertisement.Reason
 pub type BadAdvertisement = advertisement.BadAdvertisement
