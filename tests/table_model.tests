@@ -1,7 +1,9 @@
 // Compares the address table with a slow version that follows the ticket's words.
 
 import random
-import stableiid { AddressTable, Lifetime, NotHeld, Outcome, Prefix, Secret, State, derive }
+import stableiid {
+  AddressTable, BadLimit, Lifetime, NotHeld, Outcome, Prefix, Secret, State, derive,
+}
 import ./messages { forever, message, option }
 
 const key = "sixteen byte key"
@@ -11,7 +13,7 @@ const endless = 1 << 40
 const lifetimes: List<u32> = [0, 1, 60, 7199, 7200, 7201, 86400, 0xffff_fffe, forever]
 
 data Row { prefix: Text, counter: Int, has_passed: Bool, valid: Int, preferred: Int }
-data Model { rows: List<Row>, passed: Map<Text, Int> }
+data Model { rows: List<Row>, passed: Map<Text, Int>, limit: Int = endless }
 data Offer { prefix: Text, valid: u32, preferred: u32 }
 
 fn address_for(prefix: Str, counter: Int) -> stableiid.Address {
@@ -25,6 +27,7 @@ fn Model.add(edit self, prefix: Str, valid: Int, preferred: Int) {
 
 fn Model.restart(edit self) {
   @rows.clear()
+  @limit = endless
   @add("fe80::/64", endless, endless)
 }
 
@@ -35,14 +38,18 @@ fn Model.offer(edit self, offer: Offer) -> Outcome {
   if preferred > valid { return :ignored(:preferred_exceeds_valid) }
   for edit row in @rows {
     if row.prefix != offer.prefix { continue }
-    row.preferred = preferred
-    row.valid = if valid > 7200 or valid > row.valid { valid } else { min(7200, row.valid) }
+    spared = min(7200, row.valid)
+    row.preferred = min(preferred, @limit)
+    row.valid = if valid > 7200 or valid > row.valid { valid } else { spared }
+
+    // Where the limit and rule 8 in NOTES.md clash, the rule wins.
+    if row.valid > @limit { row.valid = max(@limit, spared) }
     return :refreshed
   }
 
   if valid == 0 { return :ignored(:new_but_expired) }
   if @rows.size == 16 { return :ignored(:table_full) }
-  @add(offer.prefix, valid, preferred)
+  @add(offer.prefix, min(valid, @limit), min(preferred, @limit))
   :added
 }
 
@@ -107,14 +114,27 @@ fn report(edit real: AddressTable, edit model: Model, edit rng: random.Rng) {
   }
 }
 
+// Lifts the limit, or sets it to one of the lifetimes, of which the first and last are refused.
+fn change_limit(edit real: AddressTable, edit model: Model, edit rng: random.Rng) {
+  seconds = Int(any_lifetime(edit rng))
+  if rng.below(4) == 0 {
+    real.lift_limit()
+    model.limit = endless
+  } else if 1 <= seconds <= 4294967294 {
+    real.set_limit(seconds)
+    model.limit = seconds
+  } else {
+    expect real.set_limit(seconds) fails BadLimit { .. }
+  }
+}
+
 // Three prefixes meet each other often, and forty fill the table.
-test "the table agrees with the model" (seed: u64, is_crowded: Bool) {
-  set_time_limit(120s)
+fn compare_on_a_run(seed: u64, is_crowded: Bool, sets_limits: Bool) {
   var rng = random.new(seed), model = Model { rows: [], passed: Map() }
   var real = AddressTable.new(Secret.from_bytes(key), "wlan0", "home")
   model.restart()
   for _ in 0..80 {
-    match rng.below(10) {
+    match rng.below(if sets_limits { 13 } else { 10 }) {
       0..=2 => {
         count = rng.below(if is_crowded { 30 } else { 4 })
         offers = List.filled_by(count, _ => any_offer(edit rng, if is_crowded { 40 } else { 3 }))
@@ -130,9 +150,20 @@ test "the table agrees with the model" (seed: u64, is_crowded: Bool) {
         real = AddressTable.restore(Secret.from_bytes(key), "wlan0", "home", real.save())
         model.restart()
       }
-      else => report(edit real, edit model, edit rng)
+      6..=9 => report(edit real, edit model, edit rng)
+      else => change_limit(edit real, edit model, edit rng)
     }
 
     expect real.entries() == model.rows.map(row => row.entry())
   }
+}
+
+test "the table agrees with the model" (seed: u64, is_crowded: Bool) {
+  set_time_limit(120s)
+  compare_on_a_run(seed, is_crowded, sets_limits: false)
+}
+
+test "the table agrees with the model as its limit changes" (seed: u64, is_crowded: Bool) {
+  set_time_limit(120s)
+  compare_on_a_run(seed, is_crowded, sets_limits: true)
 }
