@@ -97,12 +97,21 @@ pub fn AddressTable.save(self) -> List<u8> {
 // Limits the lifetimes that advertisements give from now on. A prefix that's already listed keeps
 // its own until it's next advertised, and even then keeps its two hours. The limit isn't saved.
 pub fn AddressTable.set_limit(edit self, seconds: Int) fails BadLimit {
+  claim succeeds == (1 <= seconds <= 4_294_967_294)
+  claim if fails { identical(self, old self) }
+  claim if succeeds { @limit is :seconds(limit) and limit == seconds }
+  claim identical(self, AddressTable { ..old self, limit: @limit })
+
   if not (1 <= seconds <= max_limit) { fail BadLimit { seconds } }
   @limit = :seconds(u32(seconds))
 }
 
 // Lets advertisements give any lifetime again.
-pub fn AddressTable.lift_limit(edit self) { @limit = :forever }
+pub fn AddressTable.lift_limit(edit self) {
+  claim identical(self, AddressTable { ..old self, limit: :forever })
+
+  @limit = :forever
+}
 
 // Lists the prefixes in the order that they were added.
 pub fn AddressTable.entries(self) -> List<Entry> {
@@ -135,7 +144,8 @@ pub fn AddressTable.receive(edit self, message: [u8]) -> List<Outcome> fails Bad
   claim succeeds == is_well_formed(message)
   claim if fails { identical(self, old self) }
   claim spares(old @slots, @slots)
-  claim @identity == old @identity and identical(@counters, old @counters)
+  claim keeps_to(@limit, old @slots, @slots)
+  claim @identity == old @identity and identical(@counters, old @counters) and @limit == old @limit
   claim every at in old @slots.size..@slots.size { @is_at_start(@slots[at]) }
 
   // The whole message is read first, so that a bad option at its end changes nothing.
@@ -208,7 +218,20 @@ fn AddressTable.locate(self, address: Address) -> (Size, Held) fails NotHeld {
 
 fn AddressTable.take_offer(edit self, offer: Offer) -> Outcome {
   claim spares(old @slots, @slots)
+  claim keeps_to(@limit, old @slots, @slots)
   claim every at in old @slots.size..@slots.size { @is_at_start(@slots[at]) }
+
+  // Each lifetime is the advertised one or the limit, whichever is less, apart from the two hours.
+  claim if result is not :ignored(_) {
+    any at in 0..@slots.size {
+      @slots[at].prefix == offer.prefix
+        and @slots[at].preferred.length() == min(offer.preferred.length(), @limit.length())
+        and @slots[at].valid.length() == max(
+          min(offer.valid.length(), @limit.length()),
+          if result is :added { 0 } else { (old @slots)[at].valid.up_to_two_hours() },
+        )
+    }
+  }
 
   // The offer is cut before the two-hour rule sees it. Otherwise a short limit would let any
   // advertisement take those two hours away.
@@ -298,6 +321,10 @@ internal spec fn AddressTable.holds(self, address: Address) -> Bool {
   any slot in @slots { slot.held is some(held) and held.address == address }
 }
 
+internal spec fn AddressTable.limit_in_seconds(self) -> Int? {
+  if @limit is :seconds(seconds) { Int(seconds) } else { none }
+}
+
 // The address that a prefix would get if it were added now.
 internal spec fn AddressTable.start(self, prefix: Prefix) -> U128? {
   @identity.addresses(prefix).get(@counters.get(prefix))
@@ -324,5 +351,15 @@ spec fn spares(before: [Slot], after: [Slot]) -> Bool {
     after[at].prefix == before[at].prefix
       and after[at].held == before[at].held
       and after[at].valid.up_to_two_hours() >= before[at].valid.up_to_two_hours()
+  }
+}
+
+// Whether each lifetime that's above the limit was at least as long before.
+spec fn keeps_to(limit: Lifetime, before: [Slot], after: [Slot]) -> Bool {
+  every at in 0..after.size {
+    (after[at].valid.length() <= limit.length()
+        or (at < before.size and after[at].valid.length() <= before[at].valid.length()))
+      and (after[at].preferred.length() <= limit.length()
+        or (at < before.size and after[at].preferred == before[at].preferred))
   }
 }

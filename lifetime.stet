@@ -59,7 +59,7 @@ internal fn refreshed_valid(left: Lifetime, advertised: Lifetime) -> Lifetime {
 }
 
 // The seconds that are left, where forever is more than a router can count.
-spec fn Lifetime.length(self) -> Int {
+pub spec fn Lifetime.length(self) -> Int {
   if self is :seconds(left) { left } else { 1 << 32 }
 }
 

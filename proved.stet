@@ -243,11 +243,19 @@ pub fn restarted(addresses: AddressTable, host_secret: Secret, link: Link) -> Ad
   claim succeeds and result.start(link.prefix) == addresses.start(link.prefix)
   claim succeeds and result.entries().size == 1
   claim succeeds and result.is_starting(link.prefix)
+  claim succeeds and result.limit_in_seconds() is none
 
   AddressTable.restore(host_secret, link.interface, link.network, addresses.save())
 }
 
-pub type Step = receive(List<u8>) | elapse(u64) | passed(Address) | duplicate(Address) | restart
+pub type Step =
+  | receive(List<u8>)
+  | elapse(u64)
+  | passed(Address)
+  | duplicate(Address)
+  | set_limit(Int)
+  | lift_limit
+  | restart
 
 // Through any history, a prefix that comes back into the listing has the address that last passed
 // detection there.
@@ -279,6 +287,53 @@ pub fn returns_to_the_address_that_passed(
   true
 }
 
+// After any history, no message raises a lifetime above the limit that the host last set, or adds a
+// prefix with a longer one. This returns the listings before and after the message.
+pub fn no_advertisement_outlasts_the_limit(
+  host_secret: Secret,
+  link: Link,
+  history: [Step],
+  message: [u8],
+) -> (List<Entry>, List<Entry>) {
+  claim succeeds
+  claim if succeeds and limit_after(history) is some(limit) {
+    every at, entry in result.1 {
+      if result.0.get(at) is some(was) {
+        entry.prefix == was.prefix
+          and entry.valid.length() <= max(limit, was.valid.length())
+          and entry.preferred.length() <= max(limit, was.preferred.length())
+      } else {
+        entry.valid.length() <= limit and entry.preferred.length() <= limit
+      }
+    }
+  }
+
+  var addresses = AddressTable.new(host_secret, link.interface, link.network)
+  for at, step in history {
+    invariant addresses.limit_in_seconds() == limit_after(history[..at])
+
+    _ = take_step(edit addresses, host_secret, link, step)
+  }
+
+  before = addresses.entries()
+  _ = addresses.receive(message) catch _ {}
+  (before, addresses.entries())
+}
+
+// The limit that the host believes it has.
+spec fn limit_after(history: [Step]) -> Int? {
+  last = history.last() else return none
+  next_limit(limit_after(history[..history.size - 1]), last)
+}
+
+spec fn next_limit(limit: Int?, step: Step) -> Int? {
+  match step {
+    :set_limit(seconds) if 1 <= seconds <= 4_294_967_294 => seconds
+    :lift_limit | :restart => none
+    else => limit
+  }
+}
+
 // Returns the address that passed detection in this step, if it has the link's prefix.
 fn take_step(
   edit addresses: AddressTable,
@@ -298,6 +353,7 @@ fn take_step(
       }
   }
 
+  claim addresses.limit_in_seconds() == next_limit((old addresses).limit_in_seconds(), step)
   claim if succeeds and result is not none { link.prefix.length == 64 }
   claim if step is :restart or not (old addresses).lists(link.prefix) {
     addresses.is_starting(link.prefix)
@@ -311,6 +367,8 @@ fn take_step(
       addresses.report_passed(address) catch _ { return none }
       if address.prefix == link.prefix { return address }
     }
+    :set_limit(seconds) => addresses.set_limit(seconds) catch _ {}
+    :lift_limit => addresses.lift_limit()
     :restart => addresses = restarted(addresses, host_secret, link)
   }
 
