@@ -29,8 +29,6 @@
 - The table reads only the first two bytes of an advertisement's header, so a router lifetime of 0 doesn't stop its prefixes from being taken. A message may have no options, and may be of any length.
 - Each option sees what the earlier ones in its message did, so a prefix that's named twice is added and then refreshed.
 - Lifetimes count down in every state. A failed prefix is refreshed like any other, and counts toward the 16. A failed fe80::/64 stays failed until the table is opened again.
-- A limit is from 1 to 4294967294 seconds, and any other is refused. It cuts both lifetimes of an option that's taken, but options are ignored by their lifetimes as advertised. Setting, changing or lifting it doesn't change the listing, and it isn't saved.
-- Any number of counters is remembered, and a prefix's remembered counter never goes back to a lower one.
 - Reporting that an address passed a second time changes nothing.
 - Reporting a duplicate doesn't change the remembered counter, so a prefix that returns can start at an address that has collided since it passed.
 - Empty saved bytes are refused as damaged. A refusal doesn't say whether the bytes were damaged or saved under other inputs.

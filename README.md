@@ -66,6 +66,10 @@ fn detect_duplicates(edit addresses: AddressTable) {
 
 fn main() {
   var addresses = open_table(Secret.from_bytes(io.read("host.key", max_bytes: 16)))
+
+  // Drop a prefix at most ten hours after it was last advertised. The limit isn't saved, so set it
+  // at every start, before the first advertisement.
+  addresses.set_limit(36000)
   detect_duplicates(edit addresses)
 
   // For each advertisement, check its checksum, hop limit and sender, and then pass it in.
@@ -87,16 +91,17 @@ If a neighbor has the host's first address, it moves to the next, and it's still
 
     $ host 2001:db8:1:2:85cc:22a3:2f1b:43f9
     fe80::de91:fc22:895a:ed27 preferred forever/forever
-    2001:db8:1:2:a07f:3eb6:c17e:f7f1 preferred 86340/14340
+    2001:db8:1:2:a07f:3eb6:c17e:f7f1 preferred 35940/14340
     $ host
     fe80::de91:fc22:895a:ed27 preferred forever/forever
-    2001:db8:1:2:a07f:3eb6:c17e:f7f1 preferred 86340/14340
+    2001:db8:1:2:a07f:3eb6:c17e:f7f1 preferred 35940/14340
 
 | Call | What it does |
 |-|-|
 | `AddressTable.new(secret, interface, network)` | Opens a table that has just the address for `fe80::/64`, which lasts forever. |
 | `AddressTable.restore(secret, interface, network, saved)` | The same, with the counters that were saved. It fails with `BadSave` if the bytes are damaged, or were saved under another secret, interface or network. |
 | `receive(message)` | Takes a Router Advertisement, from its ICMPv6 type byte on. Returns `:added`, `:refreshed` or `:ignored(reason)` for each Prefix Information option. It fails with `BadAdvertisement` if the header is wrong or short, or any option has size zero or runs past the end. |
+| `set_limit(seconds)`, `lift_limit()` | Set, change or lift the [limit on lifetimes](#limiting-lifetimes). `set_limit` fails with `BadLimit` unless it's given 1 to 4294967294. |
 | `elapse(seconds)` | Counts the lifetimes down. A prefix leaves when its valid lifetime reaches 0. If you call it often, carry the fractions of a second over yourself. |
 | `report_passed(address)` | Records that an address passed duplicate address detection, and remembers its counter. |
 | `report_duplicate(address)` | Replaces an address with the next counter's, which is tentative and has the same lifetimes. Returns `:next(address)`, or `:exhausted` if there's none. Both reports fail with `NotHeld` for an address that the table doesn't hold. |
@@ -120,6 +125,20 @@ An option is ignored for the first of these reasons that applies:
 A refresh keeps the address and whether it passed, and replaces the preferred lifetime. It replaces the valid lifetime if the advertised one exceeds two hours or what's left. Otherwise that becomes the smaller of those two.
 
 A prefix that's added starts at the counter that last passed there, even if it has left since, or else at 0. The saved bytes hold those counters and no lifetimes, so after a restart the host waits for an advertisement and runs detection again. They grow by about 10 bytes for each prefix that passed after a collision, and anyone who can read them can see those prefixes. They end with a 64-bit SipHash tag, and don't contain the secret or the names.
+
+### Limiting lifetimes
+A router can advertise a prefix forever and then vanish, and 15 such prefixes fill the table for good. While there's a limit, an option that adds or refreshes a prefix has any longer lifetime, forever included, cut to the limit. It's still reported as added or refreshed, and options are still ignored by their lifetimes as advertised. Choose a limit that's well above the time between your routers' advertisements, or addresses will expire between them.
+
+A table opens with no limit, even from saved bytes. Setting, changing or lifting it doesn't change the listing: it takes effect on a prefix when that's next advertised, so never on one whose router has already gone. The link-local address still lasts forever.
+
+The limit doesn't override the two hours that a refresh has to leave. If a prefix has 86400 seconds left when you set a limit of 3600, its next refresh leaves it 7200/3600. No refresh raises that 7200, so it counts down to the limit. A prefix that's added under that limit gets no more than 3600.
+
+### What a hostile neighbor can do
+Neither advertisements nor claims to an address are authenticated, and a limit on lifetimes prevents neither of these:
+- **Grow your memory and saved bytes without end.** The table remembers any number of counters, since forgetting one would move an address. A neighbor can advertise one short-lived prefix after another, contest each one's first address and let the next pass. Each adds about 10 saved bytes, and more in memory, for good.
+- **Use up a prefix's attempts.** A prefix never goes back to a lower counter than the one that last passed. A neighbor that contests 255 addresses and lets the last pass leaves that prefix a single attempt, even after a restart. From then on, one collision fails it until it leaves and returns, or for `fe80::/64`, until the table is opened again.
+
+The only remedy for either is to open a table without the saved bytes, which sends every prefix back to counter 0.
 
 ## How an address is chosen
 Each of 256 attempts hashes the inputs with SipHash-2-4, keyed by the secret, to make a candidate. candidates.stet gives the exact bytes. Counter 0 gets the first candidate that isn't reserved, counter 1 gets the next that's neither reserved nor a repeat, and so on. These identifiers are reserved:
@@ -157,7 +176,10 @@ For every secret, prefix, pair of names and counter:
 
 For every address table, and whatever bytes arrive:
 - No advertisement takes away or changes an address, sends it back to detection, or cuts its valid lifetime below two hours or what it had left, whichever is less.
-- After any history of advertisements, time, reports and restarts, a prefix that comes back into the listing has the address that last passed detection there. That's for a restart from the latest saved bytes, which are never refused.
+- After any history, no advertisement raises a lifetime above the limit that's in force, or adds a prefix with a longer one. That's the last limit that was accepted, unless it's been lifted or the table has been opened again since.
+- Once an option has been read and taken, each of its prefix's lifetimes is the advertised one or the limit, whichever is less, except that a refresh keeps those two hours or what was left. With no limit, nothing is cut.
+- A limit is refused exactly when it's outside 1 to 4294967294, and then the old one stays. Setting or lifting it changes nothing else in the table.
+- After any history of advertisements, time, reports, limits and restarts, a prefix that comes back into the listing has the address that last passed detection there. That's for a restart from the latest saved bytes, which are never refused.
 - Each listed address is one that `derive` gives for its prefix. It's inside that /64, and isn't reserved.
 - The listing has at most 16 prefixes, and none twice. None has expired, or has a longer preferred lifetime than its valid one.
 - A message is refused exactly when its header or an option's size is bad, and a report exactly when the table doesn't hold the address. A refusal changes nothing.
@@ -177,9 +199,9 @@ The laws that span several calls are in proved.stet. `stet prove` refuses a clai
 - That std reads unusual spellings of a prefix as a person would, on examples worked out by hand.
 - Which error a bad secret or prefix gets, and the errors' wording.
 - That identifiers differ between networks with different prefixes or names, and don't reveal their inputs. The package is never given the hardware address, unless you use it as a name, and names only reach the identifier through the hash. The tests check that each input bit scrambles a /64's whole identifier. Real privacy rests on SipHash's strength, on a random secret that stays secret, and on a long identifier.
-- Which options the table takes, the reasons that it gives, the lifetimes that it reads, refreshes and counts down, its states, and the order of its listing once a prefix has left. These are compared with worked examples, and with a slow model on random runs.
+- Which options the table takes, the reasons that it gives, the lifetimes that it reads and counts down, its states, and the order of its listing once a prefix has left. These are compared with worked examples, and with a slow model on random runs. So it's only tested that a table with no limit answers in every way as it did before there were limits, and that the link-local address lasts forever.
 - That saved bytes are refused when they're cut short, have any one bit flipped, or meet another secret or name. In general that rests on SipHash, and so does their not revealing the secret: wrong bytes have about one chance in 2^64 of being opened.
-- That the saved bytes keep their format, and don't grow for prefixes that never collided.
+- That the saved bytes keep their format, don't depend on the limit, and don't grow for prefixes that never collided.
 - That the host above prints what's shown.
 - That the demo makes a random secret which other users can't read, and makes only one when several first runs start at once. An address that it printed survives a power loss, even if the run that made the secret crashed or met a disk error.
 
