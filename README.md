@@ -175,16 +175,16 @@ For every secret, prefix, pair of names and counter:
 - Nothing in the package panics, short of running out of memory.
 
 For every address table, and whatever bytes arrive:
-- No advertisement takes away or changes an address, sends it back to detection, or cuts its valid lifetime below two hours or what it had left, whichever is less.
-- After any history, no advertisement raises a lifetime above the limit that's in force, or adds a prefix with a longer one. That's the last limit that was accepted, unless it's been lifted or the table has been opened again since.
-- Once an option has been read and taken, each of its prefix's lifetimes is the advertised one or the limit, whichever is less, except that a refresh keeps those two hours or what was left. With no limit, nothing is cut.
+- No advertisement takes away or changes an address, sends it back to detection, or cuts its valid lifetime below two hours or what it had left, whichever is less. The preferred lifetime has no such floor, so an advertisement can deprecate an address at once.
+- While you have a limit, no advertisement raises a lifetime above it, or adds a prefix with a longer one. A limit lasts until you change it, lift it or open the table again.
+- A prefix that's added or refreshed gets the advertised lifetimes, cut to the limit if there is one, but a refresh still leaves the valid lifetime its two hours or what it had left. Only that calculation is proved. That it's given the message's lifetimes, and that the listing shows its exact answer, is only tested.
 - A limit is refused exactly when it's outside 1 to 4294967294, and then the old one stays. Setting or lifting it changes nothing else in the table.
-- After any history of advertisements, time, reports, limits and restarts, a prefix that comes back into the listing has the address that last passed detection there. That's for a restart from the latest saved bytes, which are never refused.
+- A prefix that comes back, after it expired or after a restart, has the address that last passed detection there, whatever happened in between. A restart has to use the latest saved bytes, and those are never refused.
 - Each listed address is one that `derive` gives for its prefix. It's inside that /64, and isn't reserved.
 - The listing has at most 16 prefixes, and none twice. None has expired, or has a longer preferred lifetime than its valid one.
-- A message is refused exactly when its header or an option's size is bad, and a report exactly when the table doesn't hold the address. A refusal changes nothing.
+- A message is refused exactly when its header is wrong or short, or an option has size zero or runs past the end. A report is refused exactly when the table doesn't hold the address. A refusal changes nothing.
 - A duplicate is replaced by the next counter's address, and the attempts run out only when there's none.
-- Saved bytes are opened only if their tag is right. The tag's input differs for different names or counters, and is never the input of an address's hash.
+- Saved bytes are opened only if they end with the right tag, which is a hash of the names and counters, keyed by the secret. Different names or counters never give that hash the same message, and it never shares one with an address's hash.
 
 The laws that span several calls are in proved.stet. `stet prove` refuses a claim that's left to tests, there or in any of the package's other modules, and test/must_be_proved.sh checks that it does.
 
@@ -199,7 +199,12 @@ The laws that span several calls are in proved.stet. `stet prove` refuses a clai
 - That std reads unusual spellings of a prefix as a person would, on examples worked out by hand.
 - Which error a bad secret or prefix gets, and the errors' wording.
 - That identifiers differ between networks with different prefixes or names, and don't reveal their inputs. The package is never given the hardware address, unless you use it as a name, and names only reach the identifier through the hash. The tests check that each input bit scrambles a /64's whole identifier. Real privacy rests on SipHash's strength, on a random secret that stays secret, and on a long identifier.
-- Which options the table takes, the reasons that it gives, the lifetimes that it reads and counts down, its states, and the order of its listing once a prefix has left. These are compared with worked examples, and with a slow model on random runs. So it's only tested that a table with no limit answers in every way as it did before there were limits, and that the link-local address lasts forever.
+- These parts of the table, against worked examples and a slow model on random runs:
+  - Which options it takes, and the reasons that it gives.
+  - The exact lifetimes that it reads, counts down and lists, and that a duplicate's replacement keeps them.
+  - Its states, and the order of its listing once a prefix has left.
+  - That a prefix starts at counter 0 if no address has passed there, and that the link-local address lasts forever.
+  - That a table with no limit answers in every way as it did before there were limits.
 - That saved bytes are refused when they're cut short, have any one bit flipped, or meet another secret or name. In general that rests on SipHash, and so does their not revealing the secret: wrong bytes have about one chance in 2^64 of being opened.
 - That the saved bytes keep their format, don't depend on the limit, and don't grow for prefixes that never collided.
 - That the host above prints what's shown.
