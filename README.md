@@ -31,7 +31,7 @@ The package tells networks apart only by their prefix and their name. Every link
 ## The address table
 An `AddressTable` keeps a host's addresses for one secret, interface and network. It reads router advertisements, times the lifetimes, and remembers which counters worked. You still own the clock, the files and the network.
 
-This host reads an advertisement from a file, and its arguments stand for the addresses that its neighbors have.
+This host reads an advertisement from a file, and its arguments stand for the addresses that its neighbors have. It's also in host/main.stet, beside its tests.
 
 ```stet
 import io

@@ -1,0 +1,51 @@
+import io
+import stableiid { AddressTable, Secret }
+
+// Each interface and network needs its own file.
+const counters_file = "wlan0-home.counters"
+
+fn open_table(host_secret: Secret) -> AddressTable {
+  // Only a missing file means a first start. Carrying on after another error could move an address.
+  saved = io.read(counters_file) catch io.Error { reason: :missing, .. } {
+    return AddressTable.new(host_secret, interface: "wlan0", network: "home")
+  }
+
+  AddressTable.restore(host_secret, interface: "wlan0", network: "home", saved: saved)
+}
+
+fn detect_duplicates(edit addresses: AddressTable) {
+  loop {
+    entry = addresses.entries().first_where(listed => listed.state == :tentative) else return
+    address = entry.address else panic("only a failed prefix has no address")
+
+    // A real host sends a neighbor solicitation here, and waits for an answer.
+    if Env.args().any(taken => "{taken}" == "{address}") {
+      if addresses.report_duplicate(address) is :exhausted { Log.line("{entry.prefix} failed") }
+    } else {
+      addresses.report_passed(address)
+      io.save(counters_file, addresses.save())  // Do this before the address is used.
+    }
+  }
+}
+
+fn main() {
+  var addresses = open_table(Secret.from_bytes(io.read("host.key", max_bytes: 16)))
+
+  // Drop a prefix at most ten hours after it was last advertised. The limit isn't saved, so set it
+  // at every start, before the first advertisement.
+  addresses.set_limit(36000)
+  detect_duplicates(edit addresses)
+
+  // For each advertisement, check its checksum, hop limit and sender, and then pass it in.
+  message = io.read("advertisement.bin", max_bytes: 65535)
+  _ = addresses.receive(message) catch e { Log.line("dropped an advertisement: {e}") }
+  detect_duplicates(edit addresses)
+
+  // Tell the table what time has passed before each other call. Here a minute has.
+  addresses.elapse(60)
+  for entry in addresses.entries() {
+    if entry.address is some(address) {
+      Console.print("{address} {entry.state.name} {entry.valid}/{entry.preferred}")
+    }
+  }
+}
