@@ -1,9 +1,11 @@
 // Runs the example host on a simulated machine.
 
+import stableiid { Prefix }
 import tasks
-import server/scenarios { CommandResult, run_command, write_file }
+import server/scenarios { CommandResult, power_loss, run_command, write_file }
 import ../tests/messages { message, option }
 
+const p = "2001:db8:1:2::/64"
 const l0 = "fe80::de91:fc22:895a:ed27"
 const l1 = "fe80::6c80:9c3b:6a8f:8a35"
 const a = "2001:db8:1:2:85cc:22a3:2f1b:43f9"
@@ -12,7 +14,7 @@ const b = "2001:db8:1:2:a07f:3eb6:c17e:f7f1"
 fn in_fresh_folder(scene: fn()) {
   scenarios.run(main, autostart: false, () => {
     write_file("host.key", "sixteen byte key")
-    write_file("advertisement.bin", message([option("2001:db8:1:2::/64")]))
+    write_file("advertisement.bin", message([option(p)]))
     scene()
   })
 }
@@ -37,5 +39,48 @@ test "a copy that runs at the same time doesn't undo a move" with scenarios {
     expect runs[0] == prints(l1, a)
     expect runs[1] == prints(l0, a) or runs[1] == prints(l1, a)
     expect run_command("") == prints(l1, a)
+  })
+}
+
+// A prefix's first four addresses, in the order of their counters.
+fn first_addresses(prefix: Str) -> List<Text> {
+  host_secret = Secret.from_bytes("sixteen byte key")
+  List.filled_by(4, counter => {
+    "{stableiid.derive(host_secret, Prefix.parse(prefix), "wlan0", "home", u64(counter))}"
+  })
+}
+
+type Count = Int where 0 <= it <= 3
+
+// How many of each prefix's first addresses the neighbors have.
+data Taken { link_local: Count, global: Count }
+
+fn run_among(taken: Taken) -> CommandResult {
+  neighbors = first_addresses("fe80::/64")[..taken.link_local] + first_addresses(p)[..taken.global]
+  run_command(neighbors.join(" "))
+}
+
+// Returns the counter of the address that a run printed for this prefix, if it got that far.
+fn printed_counter(run: CommandResult, prefix: Str) -> Int? {
+  first_addresses(prefix).find_where(address => run.stdout.contains("{address} "))
+}
+
+test "whatever runs or fails, no start goes back from a printed address" (copies: [Taken; 3])
+    with scenarios {
+  in_fresh_folder(() => {
+    var runs = simulate(() => tasks.map(copies, taken => run_among(taken)))
+
+    // This one may print from counters that a stopped copy had only half stored.
+    runs.push(run_command(""))
+    power_loss()
+    later = run_command("")
+    expect later.exit_code == 0
+    for run in runs {
+      for prefix in ["fe80::/64", p] {
+        if printed_counter(run, prefix) is some(printed) {
+          expect printed_counter(later, prefix) is some(counter) and counter >= printed
+        }
+      }
+    }
   })
 }
