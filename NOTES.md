@@ -17,6 +17,7 @@
 11. The bytes that I store don't reveal my secret, and don't grow for prefixes that never collided.
 12. While I have a limit, no advertisement raises a lifetime of mine above it.
 13. A table with no limit answers just as it did before there were limits.
+14. Once the example host has printed an address, its next start begins from that address or a later one, whatever other copies ran, and even after a kill or a power loss.
 
 ## Other rules
 - A counter of n means that the addresses for counters 0 to n - 1 were found in use. A host that knows an address is taken for another reason asks again with the next counter.
@@ -32,3 +33,4 @@
 - Reporting that an address passed a second time changes nothing.
 - Reporting a duplicate doesn't change the remembered counter, so a prefix that returns can start at an address that has collided since it passed.
 - Empty saved bytes are refused as damaged. A refusal doesn't say whether the bytes were damaged or saved under other inputs.
+- A second copy of the example host waits for as long as the first runs, with no time limit. Their lock file, wlan0-home.lock, stays in the folder.

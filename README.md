@@ -37,8 +37,9 @@ This host reads an advertisement from a file, and its arguments stand for the ad
 import io
 import net/stableiid { AddressTable, Secret }
 
-// Each interface and network needs its own file.
+// Each interface and network needs its own files.
 const counters_file = "wlan0-home.counters"
+const lock_file = "wlan0-home.lock"
 
 fn open_table(host_secret: Secret) -> AddressTable {
   // Only a missing file means a first start. Carrying on after another error could move an address.
@@ -65,6 +66,9 @@ fn detect_duplicates(edit addresses: AddressTable) {
 }
 
 fn main() {
+  // Wait for any other copy to end, or one could store its older counters over the other's. The
+  // lock has a file of its own, since a store replaces the counters' file. A kill releases it.
+  _lock = io.lock(lock_file)
   var addresses = open_table(Secret.from_bytes(io.read("host.key", max_bytes: 16)))
 
   // Drop a prefix at most ten hours after it was last advertised. The limit isn't saved, so set it
@@ -125,6 +129,12 @@ An option is ignored for the first of these reasons that applies:
 A refresh keeps the address and whether it passed, and replaces the preferred lifetime. It replaces the valid lifetime if the advertised one exceeds two hours or what's left. Otherwise that becomes the smaller of those two.
 
 A prefix that's added starts at the counter that last passed there, even if it has left since, or else at 0. The saved bytes hold those counters and no lifetimes, so after a restart the host waits for an advertisement and runs detection again. They grow by about 10 bytes for each prefix that passed after a collision, and anyone who can read them can see those prefixes. They end with a 64-bit SipHash tag, and don't contain the secret or the names.
+
+### Storing the counters
+The package can't tell old saved bytes from the latest. If old ones are put back, as from a backup, they open with no error, and each prefix goes back to the counter that it had then. So the host can lose an address that it was using, and return to one that collided. Detection moves it on again only if the neighbor is there to answer.
+
+Your host should do as the one above does:
+- **Let one copy at a time use them.** Take a lock before you read them, and hold it for as long as you use the table. Every copy has to lock the same file, so don't remove it.
 
 ### Limiting lifetimes
 A router can advertise a prefix forever and then vanish, and 15 such prefixes fill the table for good. While there's a limit, an option that adds or refreshes a prefix has any longer lifetime, forever included, cut to the limit. It's still reported as added or refreshed, and options are still ignored by their lifetimes as advertised. Choose a limit that's well above the time between your routers' advertisements, or addresses will expire between them.

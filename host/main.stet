@@ -1,8 +1,9 @@
 import io
 import stableiid { AddressTable, Secret }
 
-// Each interface and network needs its own file.
+// Each interface and network needs its own files.
 const counters_file = "wlan0-home.counters"
+const lock_file = "wlan0-home.lock"
 
 fn open_table(host_secret: Secret) -> AddressTable {
   // Only a missing file means a first start. Carrying on after another error could move an address.
@@ -29,6 +30,9 @@ fn detect_duplicates(edit addresses: AddressTable) {
 }
 
 fn main() {
+  // Wait for any other copy to end, or one could store its older counters over the other's. The
+  // lock has a file of its own, since a store replaces the counters' file. A kill releases it.
+  _lock = io.lock(lock_file)
   var addresses = open_table(Secret.from_bytes(io.read("host.key", max_bytes: 16)))
 
   // Drop a prefix at most ten hours after it was last advertised. The limit isn't saved, so set it

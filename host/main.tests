@@ -67,6 +67,7 @@ fn printed_counter(run: CommandResult, prefix: Str) -> Int? {
 
 test "whatever runs or fails, no start goes back from a printed address" (copies: [Taken; 3])
     with scenarios {
+  set_time_limit(120s)
   in_fresh_folder(() => {
     var runs = simulate(() => tasks.map(copies, taken => run_among(taken)))
 

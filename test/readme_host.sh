@@ -24,6 +24,26 @@ printf "$header$option" >advertisement.bin
 ./host >>printed
 sed -n 's/^    \(.* preferred .*\)/\1/p' "$package/README.md" | diff - printed
 
+# Moves to a folder in which the host has never run.
+fresh_folder() {
+  cd "$(mktemp -d "$work/XXXXXX")"
+  cp "$work/host.key" .
+  printf "$header$option" >advertisement.bin
+}
+
+# Two copies start at once, and one of them has to move.
+l0=fe80::de91:fc22:895a:ed27
+l1=fe80::6c80:9c3b:6a8f:8a35
+for _ in $(seq 20); do
+  fresh_folder
+  ../host $l0 >first &
+  ../host >/dev/null
+  wait $!
+  grep -q "^$l1 " first
+  ../host | diff first -
+done
+cd "$work"
+
 # The largest message that fits in an IPv6 packet has 65,528 bytes.
 {
   printf "$header"

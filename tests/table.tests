@@ -204,6 +204,17 @@ test "a restart restores only a counter that passed" {
   expect listing(late) == [link_local, "{b} tentative 86400/14400"]
 }
 
+test "old saved bytes open, and send a prefix back to the counter that it had then" {
+  var addresses = table_with_b()
+  backup = addresses.save()
+  _ = addresses.report_duplicate(address_for(p, 1))
+  addresses.report_passed(address_for(p, 2))
+
+  addresses = restored(backup)
+  _ = addresses.receive(m)
+  expect listing(addresses) == [link_local, "{b} tentative 86400/14400"]
+}
+
 test "a counter outlasts later collisions, its prefix, and restarts that never see the prefix" {
   var addresses = table_with_b()
   for counter in 1..each(1, 2, 256) { _ = addresses.report_duplicate(address_for(p, counter)) }
