@@ -2,7 +2,7 @@
 
 import stableiid { Prefix }
 import tasks
-import server/scenarios { CommandResult, power_loss, run_command, write_file }
+import server/scenarios { CommandResult, power_loss, read_file_bytes, run_command, write_file }
 import ../tests/messages { message, option }
 
 const p = "2001:db8:1:2::/64"
@@ -83,5 +83,26 @@ test "whatever runs or fails, no start goes back from a printed address" (copies
         }
       }
     }
+  })
+}
+
+test "a neighbor's address is given up, though it's spelled another way" with scenarios {
+  (taken, expected) = each(
+    ("2001:DB8:1:2:85CC:22A3:2F1B:43F9", prints(l0, b)),
+    ("2001:0db8:0001:0002:85cc:22a3:2f1b:43f9", prints(l0, b)),
+    ("fe80:0:0:0:de91:fc22:895a:ed27", prints(l1, a)),
+  )
+  in_fresh_folder(() => { expect run_command(taken) == expected })
+}
+
+test "an argument that isn't an address is named, and changes nothing" with scenarios {
+  bad = each("nonsense", p, "{l0}%wlan0", "[{l0}]")
+  in_fresh_folder(() => {
+    if each(false, true) { expect run_command("") == prints(l0, a) }
+    before = read_file_bytes(counters_file)
+    run = run_command("{a} '{bad}'")
+    expect run.exit_code == 2 and run.stdout == "" and run.stderr.contains(bad)
+    expect read_file_bytes(counters_file) == before
+    expect run_command("") == prints(l0, a)
   })
 }
