@@ -1,5 +1,6 @@
 // Runs the example host on a simulated machine.
 
+import addr
 import stableiid { Prefix }
 import tasks
 import server/scenarios { CommandResult, power_loss, read_file_bytes, run_command, write_file }
@@ -104,5 +105,48 @@ test "an argument that isn't an address is named, and changes nothing" with scen
     expect run.exit_code == 2 and run.stdout == "" and run.stderr.contains(bad)
     expect read_file_bytes(counters_file) == before
     expect run_command("") == prints(l0, a)
+  })
+}
+
+// A neighbor with one of the host's first addresses, and how it writes that address.
+data Neighbor {
+  is_link_local: Bool,
+  counter: Int where 0 <= it <= 2,
+  has_leading_zeros: [Bool; 8],
+  has_capitals: [Bool; 8],
+  has_double_colon: Bool,
+  has_dotted_end: Bool,
+}
+
+fn Neighbor.prefix(self) -> Text {
+  if @is_link_local { "fe80::/64" } else { p }
+}
+
+fn Neighbor.spelling(self) -> Text {
+  bytes = addr.parse(first_addresses(@prefix())[@counter])?.bytes() else panic("it's an address")
+  var groups = List.filled_by(8, at => {
+    digits = Int(bytes.load_be16(2 * at)).hex(if @has_leading_zeros[at] { 4 } else { 1 })
+    if @has_capitals[at] { digits.upper_ascii() } else { digits }
+  })
+
+  if @has_dotted_end {
+    groups = groups[..6] + [bytes[12..].map(byte => "{byte}").join(".")]
+  }
+
+  if @is_link_local and @has_double_colon { groups = [groups[0], ""] + groups[4..] }
+  groups.join(":")
+}
+
+test "each prefix gets its first address that no neighbor has" (neighbors: List<Neighbor>)
+    with scenarios {
+  free = ["fe80::/64", p].map(prefix => {
+    taken = neighbors.filter(other => other.prefix() == prefix).map(other => Int(other.counter))
+    counter = [0, 1, 2, 3].first_where(n => not taken.has(n)) else panic("nobody has the last")
+    first_addresses(prefix)[counter]
+  })
+
+  in_fresh_folder(() => {
+    expect run_command(neighbors.map(other => other.spelling()).join(" "))
+      == prints(free[0], free[1])
   })
 }
