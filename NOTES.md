@@ -18,6 +18,7 @@
 12. While I have a limit, no advertisement raises a lifetime of mine above it.
 13. A table with no limit answers just as it did before there were limits.
 14. Once the example host has printed an address, its next start begins from that address or a later one, whatever other copies ran, and even after a kill or a power loss.
+15. The example host never keeps an address that it was told a neighbor has.
 
 ## Other rules
 - A counter of n means that the addresses for counters 0 to n - 1 were found in use. A host that knows an address is taken for another reason asks again with the next counter.
@@ -34,3 +35,4 @@
 - Reporting a duplicate doesn't change the remembered counter, so a prefix that returns can start at an address that has collided since it passed.
 - Empty saved bytes are refused as damaged. A refusal doesn't say whether the bytes were damaged or saved under other inputs.
 - A second copy of the example host waits for as long as the first runs, with no time limit. Their lock file, wlan0-home.lock, stays in the folder.
+- The example host reads its arguments as the demo does. An IPv4 address is taken, and collides with nothing. Brackets, a zone such as `%wlan0` and a `/length` are refused, before any file is touched.

@@ -31,9 +31,10 @@ The package tells networks apart only by their prefix and their name. Every link
 ## The address table
 An `AddressTable` keeps a host's addresses for one secret, interface and network. It reads router advertisements, times the lifetimes, and remembers which counters worked. You still own the clock, the files and the network.
 
-This host reads an advertisement from a file, and its arguments stand for the addresses that its neighbors have. It's also in host/main.stet, beside its tests.
+This host reads an advertisement from a file, and its arguments stand for the addresses that its neighbors have. If one isn't an address, it names that one and exits with status 2. The host is also in host/main.stet, beside its tests.
 
 ```stet
+import addr
 import io
 import net/stableiid { AddressTable, Secret }
 
@@ -50,13 +51,13 @@ fn open_table(host_secret: Secret) -> AddressTable {
   AddressTable.restore(host_secret, interface: "wlan0", network: "home", saved: saved)
 }
 
-fn detect_duplicates(edit addresses: AddressTable) {
+fn detect_duplicates(edit addresses: AddressTable, neighbors: [addr.Addr]) {
   loop {
     entry = addresses.entries().first_where(listed => listed.state == :tentative) else return
     address = entry.address else panic("only a failed prefix has no address")
 
     // A real host sends a neighbor solicitation here, and waits for an answer.
-    if Env.args().any(taken => "{taken}" == "{address}") {
+    if neighbors.has(:v6(address.bits.high, address.bits.low)) {
       if addresses.report_duplicate(address) is :exhausted { Log.line("{entry.prefix} failed") }
     } else {
       addresses.report_passed(address)
@@ -65,7 +66,13 @@ fn detect_duplicates(edit addresses: AddressTable) {
   }
 }
 
-fn main() {
+fn main() -> u8 {
+  // An address has many spellings, so compare its bits and not its text.
+  var neighbors = List<addr.Addr>()
+  for taken in Env.args() {
+    neighbors.push(addr.parse(taken) else return io.report(2, "{taken} isn't an address"))
+  }
+
   // Wait for any other copy to end, or one could store its older counters over the other's. The
   // lock has a file of its own, since a store replaces the counters' file. A kill releases it.
   _lock = io.lock(lock_file)
@@ -74,12 +81,12 @@ fn main() {
   // Drop a prefix at most ten hours after it was last advertised. The limit isn't saved, so set it
   // at every start, before the first advertisement.
   addresses.set_limit(36000)
-  detect_duplicates(edit addresses)
+  detect_duplicates(edit addresses, neighbors)
 
   // For each advertisement, check its checksum, hop limit and sender, and then pass it in.
   message = io.read("advertisement.bin", max_bytes: 65535)
   _ = addresses.receive(message) catch e { Log.line("dropped an advertisement: {e}") }
-  detect_duplicates(edit addresses)
+  detect_duplicates(edit addresses, neighbors)
 
   // Tell the table what time has passed before each other call. Here a minute has.
   addresses.elapse(60)
@@ -88,6 +95,8 @@ fn main() {
       Console.print("{address} {entry.state.name} {entry.valid}/{entry.preferred}")
     }
   }
+
+  0
 }
 ```
 
