@@ -1,9 +1,13 @@
 // Runs the example host on a simulated machine.
 
 import addr
+import codec
+import file_details
 import stableiid { Prefix }
 import tasks
-import server/scenarios { CommandResult, power_loss, read_file_bytes, run_command, write_file }
+import server/scenarios {
+  CommandResult, main_host, power_loss, read_file_bytes, run_command, write_file,
+}
 import ../tests/messages { message, option }
 
 const p = "2001:db8:1:2::/64"
@@ -11,6 +15,7 @@ const l0 = "fe80::de91:fc22:895a:ed27"
 const l1 = "fe80::6c80:9c3b:6a8f:8a35"
 const a = "2001:db8:1:2:85cc:22a3:2f1b:43f9"
 const b = "2001:db8:1:2:a07f:3eb6:c17e:f7f1"
+const c = "2001:db8:1:2:b8d:a0d2:63e9:9d7f"
 
 fn in_fresh_folder(scene: fn()) {
   scenarios.run(main, autostart: false, () => {
@@ -148,5 +153,32 @@ test "each prefix gets its first address that no neighbor has" (neighbors: List<
   in_fresh_folder(() => {
     expect run_command(neighbors.map(other => other.spelling()).join(" "))
       == prints(free[0], free[1])
+  })
+}
+
+fn mode_of(file: Path) -> Int? {
+  main_host().run_function(() => file_details.metadata(file, follow: true)?.mode)
+}
+
+// Leaves what an earlier version of the host did, once it had been told that A is taken.
+fn leave_readable_counters() {
+  saved = codec.from_hex("81a6ba621f02000100b80d01200169911e5227c08b9e") else panic("it's hex")
+  write_file(counters_file, saved)
+  expect mode_of(counters_file) == some(0o644)
+}
+
+test "other users can't read the stored counters" with scenarios {
+  in_fresh_folder(() => {
+    expect run_command(a) == prints(l0, b)
+    expect mode_of(counters_file) == some(0o600)
+  })
+}
+
+test "counters that anyone could read still open, and are then private" with scenarios {
+  (taken, expected) = each((b, c), ("", b))
+  in_fresh_folder(() => {
+    leave_readable_counters()
+    expect run_command(taken) == prints(l0, expected)
+    expect mode_of(counters_file) == some(0o600)
   })
 }
