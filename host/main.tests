@@ -3,6 +3,7 @@
 import addr
 import codec
 import file_details
+import io
 import stableiid { Prefix }
 import tasks
 import server/scenarios {
@@ -180,5 +181,18 @@ test "counters that anyone could read still open, and are then private" with sce
     leave_readable_counters()
     expect run_command(taken) == prints(l0, expected)
     expect mode_of(counters_file) == some(0o600)
+  })
+}
+
+fn file_names() -> List<Text> { main_host().run_function(() => io.list_names(".")) }
+
+test "wherever the host is stopped, other users can read no file that it made" with scenarios {
+  in_fresh_folder(() => {
+    main_host().edit_disk(disk => { disk.default_umask = 0 })
+    before = file_names()
+    _ = simulate(() => run_command("{l0} {a}"))
+    for name in file_names() {
+      if not before.has(name) { expect mode_of("./{name}") == some(0o600) }
+    }
   })
 }
