@@ -19,6 +19,7 @@
 13. A table with no limit answers just as it did before there were limits.
 14. Once the example host has printed an address, its next start begins from that address or a later one, whatever other copies ran, and even after a kill or a power loss.
 15. The example host never keeps an address that it was told a neighbor has.
+16. No other user can read counters that the example host stores.
 
 ## Other rules
 - A counter of n means that the addresses for counters 0 to n - 1 were found in use. A host that knows an address is taken for another reason asks again with the next counter.

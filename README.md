@@ -61,7 +61,7 @@ fn detect_duplicates(edit addresses: AddressTable, neighbors: [addr.Addr]) {
       if addresses.report_duplicate(address) is :exhausted { Log.line("{entry.prefix} failed") }
     } else {
       addresses.report_passed(address)
-      io.save(counters_file, addresses.save())  // Do this before the address is used.
+      io.save_private(counters_file, addresses.save())  // Do this before the address is used.
     }
   }
 }
@@ -144,6 +144,7 @@ The package can't tell old saved bytes from the latest. If old ones are put back
 
 Your host should do as the one above does:
 - **Let one copy at a time use them.** Take a lock before you read them, and hold it for as long as you use the table. Every copy has to lock the same file, so don't remove it.
+- **Keep them private.** They show each prefix where the host has had a collision, so only its own user should be able to read them.
 
 ### Limiting lifetimes
 A router can advertise a prefix forever and then vanish, and 15 such prefixes fill the table for good. While there's a limit, an option that adds or refreshes a prefix has any longer lifetime, forever included, cut to the limit. It's still reported as added or refreshed, and options are still ignored by their lifetimes as advertised. Choose a limit that's well above the time between your routers' advertisements, or addresses will expire between them.

@@ -25,7 +25,7 @@ fn detect_duplicates(edit addresses: AddressTable, neighbors: [addr.Addr]) {
       if addresses.report_duplicate(address) is :exhausted { Log.line("{entry.prefix} failed") }
     } else {
       addresses.report_passed(address)
-      io.save(counters_file, addresses.save())  // Do this before the address is used.
+      io.save_private(counters_file, addresses.save())  // Do this before the address is used.
     }
   }
 }

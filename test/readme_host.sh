@@ -1,6 +1,7 @@
 #!/bin/sh
 # Builds the host in README.md as a user would, and runs it from a first start to a restart.
 set -e
+umask 022
 package=$PWD
 work=$(mktemp -d)
 trap 'rm -rf "$work"' EXIT
@@ -23,6 +24,7 @@ printf "$header$option" >advertisement.bin
 ./host 2001:db8:1:2:85cc:22a3:2f1b:43f9 >printed
 ./host >>printed
 sed -n 's/^    \(.* preferred .*\)/\1/p' "$package/README.md" | diff - printed
+ls -l wlan0-home.counters | grep -q '^-rw-------'
 
 # Moves to a folder in which the host has never run.
 fresh_folder() {
