@@ -196,3 +196,23 @@ test "wherever the host is stopped, other users can read no file that it made" w
     }
   })
 }
+
+// Runs the host, and also returns how many times it replaced a file.
+fn run_counting_stores(arguments: Str) -> (CommandResult, Int) {
+  before = Disk.publish.calls.size
+  run = run_command(arguments)
+  (run, Disk.publish.calls.size - before)
+}
+
+test "the counters are stored at the first start, and then only when they change" with scenarios {
+  in_fresh_folder(() => {
+    expect run_counting_stores("") == (prints(l0, a), 1)
+    expect run_counting_stores(a) == (prints(l0, b), 1)
+
+    options = List.filled_by(15, n => option("fd00:0:0:{(n + 1).hex(1)}::/64"))
+    write_file("advertisement.bin", message(options))
+    (run, stores) = run_counting_stores("")
+    expect run.exit_code == 0 and run.stdout.lines().size == 16
+    expect stores == 0
+  })
+}
