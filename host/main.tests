@@ -216,3 +216,29 @@ test "the counters are stored at the first start, and then only when they change
     expect stores == 0
   })
 }
+
+// One of a few prefixes, and how many of its first addresses the neighbors have.
+data Advertised { subnet: Count, taken: Count }
+
+test "over many starts, there's one store for each move" (starts: List<List<Advertised>>)
+    with scenarios {
+  in_fresh_folder(() => {
+    expect run_command("") == prints(l0, a)
+    var counters = Map<Text, Int>()
+    for advertised in starts {
+      before = copy counters
+      var options = List<List<u8>>(), neighbors = List<Text>()
+      for one in advertised {
+        prefix = "fd00:{one.subnet}::/64"
+        options.push(option(prefix))
+        neighbors.extend(first_addresses(prefix)[..one.taken])
+        counters[prefix] = max(counters.get(prefix) else 0, one.taken)
+      }
+
+      write_file("advertisement.bin", message(options))
+      (run, stores) = run_counting_stores(neighbors.join(" "))
+      expect run.exit_code == 0
+      expect stores == counters.count((prefix, counter) => counter > (before.get(prefix) else 0))
+    }
+  })
+}
