@@ -37,3 +37,4 @@
 - Empty saved bytes are refused as damaged. A refusal doesn't say whether the bytes were damaged or saved under other inputs.
 - A second copy of the example host waits for as long as the first runs, with no time limit. Their lock file, wlan0-home.lock, stays in the folder.
 - The example host reads its arguments as the demo does. An IPv4 address is taken, and collides with nothing. Brackets, a zone such as `%wlan0` and a `/length` are refused, before any file is touched.
+- If the example host finds counters that other users have any access to, it changes their mode to 0600 without storing them again. If the disk refuses that, it warns and carries on.

@@ -35,6 +35,7 @@ This host reads an advertisement from a file, and its arguments stand for the ad
 
 ```stet
 import addr
+import file_details
 import io
 import net/stableiid { AddressTable, Secret }
 
@@ -42,12 +43,35 @@ import net/stableiid { AddressTable, Secret }
 const counters_file = "wlan0-home.counters"
 const lock_file = "wlan0-home.lock"
 
-fn open_table(host_secret: Secret) -> AddressTable {
+fn read_counters() -> List<u8>? {
   // Only a missing file means a first start. Carrying on after another error could move an address.
-  saved = io.read(counters_file) catch io.Error { reason: :missing, .. } {
-    return AddressTable.new(host_secret, interface: "wlan0", network: "home")
-  }
+  io.read(counters_file) catch io.Error { reason: :missing, .. } { return none }
+}
 
+// Any neighbor can advertise prefixes, so a write for each one could wear out a device's flash.
+fn store_counters(saved: [u8]) {
+  if read_counters() is some(stored) and stored == saved { return }
+  io.save_private(counters_file, saved)
+}
+
+// Counters that don't change aren't stored again, so this makes the ones that were found as safe
+// as a store would.
+fn secure_counters() {
+  // The copy that stored them may have been killed before their name was on the disk.
+  file = file_details.resolve_link(counters_file)
+  io.sync_parent(file)
+
+  // An earlier version, or a backup, may have left them readable. Some disks can't change a mode.
+  if file_details.metadata(file, follow: true)?.mode is some(mode) and (mode & 0o077) != 0 {
+    file_details.chmod(file, 0o600) catch e { Log.line("others may read the counters: {e}") }
+  }
+}
+
+fn open_table(host_secret: Secret) -> AddressTable {
+  saved =
+    read_counters() else return AddressTable.new(host_secret, interface: "wlan0", network: "home")
+
+  secure_counters()
   AddressTable.restore(host_secret, interface: "wlan0", network: "home", saved: saved)
 }
 
@@ -61,7 +85,7 @@ fn detect_duplicates(edit addresses: AddressTable, neighbors: [addr.Addr]) {
       if addresses.report_duplicate(address) is :exhausted { Log.line("{entry.prefix} failed") }
     } else {
       addresses.report_passed(address)
-      io.save_private(counters_file, addresses.save())  // Do this before the address is used.
+      store_counters(addresses.save())  // Do this before the address is used.
     }
   }
 }
@@ -145,6 +169,8 @@ The package can't tell old saved bytes from the latest. If old ones are put back
 Your host should do as the one above does:
 - **Let one copy at a time use them.** Take a lock before you read them, and hold it for as long as you use the table. Every copy has to lock the same file, so don't remove it.
 - **Keep them private.** They show each prefix where the host has had a collision, so only its own user should be able to read them.
+- **Store them only when they differ from what's stored, or nothing is.** Otherwise a neighbor can make you write just by advertising new prefixes.
+- **Have them on the disk before you use an address.** That goes for the ones that you find at a start too, since the copy that stored them may have been killed before it synced their folder.
 
 ### Limiting lifetimes
 A router can advertise a prefix forever and then vanish, and 15 such prefixes fill the table for good. While there's a limit, an option that adds or refreshes a prefix has any longer lifetime, forever included, cut to the limit. It's still reported as added or refreshed, and options are still ignored by their lifetimes as advertised. Choose a limit that's well above the time between your routers' advertisements, or addresses will expire between them.

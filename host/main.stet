@@ -1,4 +1,5 @@
 import addr
+import file_details
 import io
 import stableiid { AddressTable, Secret }
 
@@ -6,12 +7,35 @@ import stableiid { AddressTable, Secret }
 const counters_file = "wlan0-home.counters"
 const lock_file = "wlan0-home.lock"
 
-fn open_table(host_secret: Secret) -> AddressTable {
+fn read_counters() -> List<u8>? {
   // Only a missing file means a first start. Carrying on after another error could move an address.
-  saved = io.read(counters_file) catch io.Error { reason: :missing, .. } {
-    return AddressTable.new(host_secret, interface: "wlan0", network: "home")
-  }
+  io.read(counters_file) catch io.Error { reason: :missing, .. } { return none }
+}
 
+// Any neighbor can advertise prefixes, so a write for each one could wear out a device's flash.
+fn store_counters(saved: [u8]) {
+  if read_counters() is some(stored) and stored == saved { return }
+  io.save_private(counters_file, saved)
+}
+
+// Counters that don't change aren't stored again, so this makes the ones that were found as safe
+// as a store would.
+fn secure_counters() {
+  // The copy that stored them may have been killed before their name was on the disk.
+  file = file_details.resolve_link(counters_file)
+  io.sync_parent(file)
+
+  // An earlier version, or a backup, may have left them readable. Some disks can't change a mode.
+  if file_details.metadata(file, follow: true)?.mode is some(mode) and (mode & 0o077) != 0 {
+    file_details.chmod(file, 0o600) catch e { Log.line("others may read the counters: {e}") }
+  }
+}
+
+fn open_table(host_secret: Secret) -> AddressTable {
+  saved =
+    read_counters() else return AddressTable.new(host_secret, interface: "wlan0", network: "home")
+
+  secure_counters()
   AddressTable.restore(host_secret, interface: "wlan0", network: "home", saved: saved)
 }
 
@@ -25,7 +49,7 @@ fn detect_duplicates(edit addresses: AddressTable, neighbors: [addr.Addr]) {
       if addresses.report_duplicate(address) is :exhausted { Log.line("{entry.prefix} failed") }
     } else {
       addresses.report_passed(address)
-      io.save_private(counters_file, addresses.save())  // Do this before the address is used.
+      store_counters(addresses.save())  // Do this before the address is used.
     }
   }
 }

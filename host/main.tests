@@ -93,6 +93,25 @@ test "whatever runs or fails, no start goes back from a printed address" (copies
   })
 }
 
+test "counters that a failed run left behind are made to last before they're used" with scenarios {
+  in_fresh_folder(() => {
+    is_behind_link = each(false, true)
+    if is_behind_link {
+      main_host().run_function(() => {
+        io.make_folders("elsewhere")
+        file_details.make_symlink("elsewhere/counters", counters_file)
+        io.sync_parent(counters_file)
+      })
+    }
+
+    expect run_command("") == prints(l0, a)
+    _ = simulate(except: [:power_loss, :torn_power_loss], () => run_command(a))
+    next = run_command("")
+    power_loss()
+    expect next.exit_code == 0 and run_command("") == next
+  })
+}
+
 test "a neighbor's address is given up, though it's spelled another way" with scenarios {
   (taken, expected) = each(
     ("2001:DB8:1:2:85CC:22A3:2F1B:43F9", prints(l0, b)),
@@ -181,6 +200,16 @@ test "counters that anyone could read still open, and are then private" with sce
     leave_readable_counters()
     expect run_command(taken) == prints(l0, expected)
     expect mode_of(counters_file) == some(0o600)
+  })
+}
+
+test "counters whose mode can't be changed still open, with a warning" with scenarios {
+  in_fresh_folder(() => {
+    leave_readable_counters()
+    FileControl.chmod_in.answer_next(:failed(:denied))
+    run = run_command("")
+    expect run.exit_code == 0 and run.stdout == prints(l0, b).stdout
+    expect run.stderr.contains("others may read the counters")
   })
 }
 

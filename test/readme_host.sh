@@ -52,8 +52,12 @@ cd "$work"
   for _ in $(seq 2047); do printf "$option"; done
   printf '\5\1\0\0\0\0\5\334'
 } >advertisement.bin
+ln wlan0-home.counters before
 ./host >largest
 tail -n 2 printed | diff - largest
+
+# No address moved, so the counters' file wasn't replaced.
+test wlan0-home.counters -ef before
 
 printf x >>wlan0-home.counters
 if ./host >log 2>&1 || ! grep -q 'those bytes are damaged' log; then
