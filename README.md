@@ -180,11 +180,14 @@ A table opens with no limit, even from saved bytes. Setting, changing or lifting
 The limit doesn't override the two hours that a refresh has to leave. If a prefix has 86400 seconds left when you set a limit of 3600, its next refresh leaves it 7200/3600. No refresh raises that 7200, so it counts down to the limit. A prefix that's added under that limit gets no more than 3600.
 
 ### What a hostile neighbor can do
-Neither advertisements nor claims to an address are authenticated, and a limit on lifetimes prevents neither of these:
+Neither advertisements nor claims to an address are authenticated, and a limit on lifetimes prevents none of these:
+- **Deprecate an address, and then take it away.** One forged advertisement with lifetimes of 0 deprecates the address at once, and it's gone two hours later, or sooner if it had less left, unless its router advertises again. The table can't tell a forgery, so you can't prevent this. You can send a router solicitation when an address is deprecated, since the router's answer makes it preferred again, until the next forgery.
+- **Keep the table full.** One message can take every free place, and repeating it before the limit runs out keeps them, so every new prefix is ignored as `:table_full`. A shorter limit only makes the neighbor repeat it more often. Prefixes that are already listed keep their places while their routers advertise them. Opening the table again makes room, but that only helps if your router is heard before the neighbor is. Otherwise you can do nothing until the neighbor stops and the limit runs out.
+- **Leave a prefix failed long after it has gone.** A neighbor that contests every address fails the prefix. Each advertisement from the real router then refreshes it, so it never leaves and never gets another try, even a year later. When a prefix is `:failed`, wait a while and open the table again. The prefix then starts from the counter that last passed there, or from 0.
 - **Grow your memory and saved bytes without end.** The table remembers any number of counters, since forgetting one would move an address. A neighbor can advertise one short-lived prefix after another, contest each one's first address and let the next pass. Each adds about 10 saved bytes, and more in memory, for good.
-- **Use up a prefix's attempts.** A prefix never goes back to a lower counter than the one that last passed. A neighbor that contests 255 addresses and lets the last pass leaves that prefix a single attempt, even after a restart. From then on, one collision fails it until it leaves and returns, or for `fe80::/64`, until the table is opened again.
+- **Use up a prefix's attempts.** A prefix never goes back to a lower counter than the one that last passed. A neighbor that contests 255 addresses and lets the last pass leaves that prefix a single attempt, even after a restart. From then on, one collision fails it until it leaves and returns, or the table is opened again. `fe80::/64` never leaves.
 
-The only remedy for either is to open a table without the saved bytes, which sends every prefix back to counter 0.
+To open the table again, call `restore` with the latest saved bytes, and set your limit. That drops every prefix but link-local until it's next advertised, and each address has to pass detection again. It doesn't help with the last two. Their only remedy is to open a table without the saved bytes, which sends every prefix back to counter 0.
 
 ## How an address is chosen
 Each of 256 attempts hashes the inputs with SipHash-2-4, keyed by the secret, to make a candidate. candidates.stet gives the exact bytes. Counter 0 gets the first candidate that isn't reserved, counter 1 gets the next that's neither reserved nor a repeat, and so on. These identifiers are reserved:
