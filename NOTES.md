@@ -1,7 +1,7 @@
 # Notes
 
 ## Open questions about the spec
-- **Should a limit under two hours override rule 8?** It doesn't. The ticket says that a refresh gives a prefix no more than the limit, but rule 8, which it doesn't name, forbids an advertisement to cut a valid lifetime below two hours or what's left. They clash only when the limit is under 7200 and the prefix has more than the limit left, from before it was set or lowered. There rule 8 is kept: with 86400 left and a limit of 3600, a refresh leaves 7200/3600, and not 3600/3600. No refresh raises that 7200, so it counts down to the limit.
+None.
 
 ## Rules that must always hold
 1. My address on a network stays the same, for as long as my secret and inputs do.

@@ -57,8 +57,9 @@ fn store_counters(saved: [u8]) {
 // Counters that don't change aren't stored again, so this makes the ones that were found as safe
 // as a store would.
 fn secure_counters() {
+  file = file_details.resolve_link(counters_file)  // A store follows a link too.
+
   // The copy that stored them may have been killed before their name was on the disk.
-  file = file_details.resolve_link(counters_file)
   io.sync_parent(file)
 
   // An earlier version, or a backup, may have left them readable. Some disks can't change a mode.
@@ -256,7 +257,12 @@ The laws that span several calls are in proved.stet. `stet prove` refuses a clai
   - That a table with no limit answers in every way as it did before there were limits.
 - That saved bytes are refused when they're cut short, have any one bit flipped, or meet another secret or name. In general that rests on SipHash, and so does their not revealing the secret: wrong bytes have about one chance in 2^64 of being opened.
 - That the saved bytes keep their format, don't depend on the limit, and don't grow for prefixes that never collided.
-- That the host above prints what's shown.
+- That old saved bytes open, and the first three things that a hostile neighbor can do, with their remedies.
+- That the host above prints what's shown, and these rules of it, on a simulated machine:
+  - Once it has printed an address, its next start begins from that address or a later one, despite other copies, kills, disk errors and power losses.
+  - It never keeps an address that it was told a neighbor has, however that's spelled. An argument that isn't an address changes nothing.
+  - No other user can read the counters that it stores, even if it's stopped partway. That takes a disk which keeps modes, as FAT doesn't.
+  - It stores them at its first start, and after that only when they change.
 - That the demo makes a random secret which other users can't read, and makes only one when several first runs start at once. An address that it printed survives a power loss, even if the run that made the secret crashed or met a disk error.
 
 No rule is left to a check at run time. Nothing checks that the secret is handled in constant time. The package doesn't wipe it from memory either: for that, put `must wipe memory` at the top of your program's main file, since the line has no effect in a package.

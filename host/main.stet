@@ -21,8 +21,9 @@ fn store_counters(saved: [u8]) {
 // Counters that don't change aren't stored again, so this makes the ones that were found as safe
 // as a store would.
 fn secure_counters() {
+  file = file_details.resolve_link(counters_file)  // A store follows a link too.
+
   // The copy that stored them may have been killed before their name was on the disk.
-  file = file_details.resolve_link(counters_file)
   io.sync_parent(file)
 
   // An earlier version, or a backup, may have left them readable. Some disks can't change a mode.
