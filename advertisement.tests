@@ -1,6 +1,5 @@
+import ./tests/fixtures { p }
 import ./tests/messages { forever, message, option }
-
-const p = "2001:db8:1:2::/64"
 
 fn verdicts(bytes: [u8]) -> List<Text> {
   prefix_options(bytes).map(found => match found {

@@ -1,35 +1,25 @@
 // Runs the example host on a simulated machine.
 
 import addr
-import codec
 import file_details
 import io
-import stableiid { Prefix }
 import tasks
 import server/scenarios {
   CommandResult, main_host, power_loss, read_file_bytes, run_command, write_file,
 }
-import ../tests/messages { message, option }
-
-const p = "2001:db8:1:2::/64"
-const l0 = "fe80::de91:fc22:895a:ed27"
-const l1 = "fe80::6c80:9c3b:6a8f:8a35"
-const a = "2001:db8:1:2:85cc:22a3:2f1b:43f9"
-const b = "2001:db8:1:2:a07f:3eb6:c17e:f7f1"
-const c = "2001:db8:1:2:b8d:a0d2:63e9:9d7f"
+import ../tests/fixtures { a, address_for, b, c, key, l0, l1, link_local, p, saved_with_b }
+import ../tests/messages { fifteen_prefixes, message, option }
 
 fn in_fresh_folder(scene: fn()) {
   scenarios.run(main, autostart: false, () => {
-    write_file("host.key", "sixteen byte key")
+    write_file("host.key", key)
     write_file("advertisement.bin", message([option(p)]))
     scene()
   })
 }
 
-fn prints(link_local: Str, global: Str) -> CommandResult {
-  CommandResult {
-    stdout: "{link_local} preferred forever/forever\n{global} preferred 35940/14340\n",
-  }
+fn prints(local: Str, global: Str) -> CommandResult {
+  CommandResult { stdout: "{local} preferred forever/forever\n{global} preferred 35940/14340\n" }
 }
 
 test "an address that replaced a duplicate is still there after a restart" with scenarios {
@@ -51,10 +41,7 @@ test "a copy that runs at the same time doesn't undo a move" with scenarios {
 
 // A prefix's first four addresses, in the order of their counters.
 fn first_addresses(prefix: Str) -> List<Text> {
-  host_secret = Secret.from_bytes("sixteen byte key")
-  List.filled_by(4, counter => {
-    "{stableiid.derive(host_secret, Prefix.parse(prefix), "wlan0", "home", u64(counter))}"
-  })
+  List.filled_by(4, counter => "{address_for(prefix, counter)}")
 }
 
 type Count = Int where 0 <= it <= 3
@@ -63,7 +50,7 @@ type Count = Int where 0 <= it <= 3
 data Taken { link_local: Count, global: Count }
 
 fn run_among(taken: Taken) -> CommandResult {
-  neighbors = first_addresses("fe80::/64")[..taken.link_local] + first_addresses(p)[..taken.global]
+  neighbors = first_addresses(link_local)[..taken.link_local] + first_addresses(p)[..taken.global]
   run_command(neighbors.join(" "))
 }
 
@@ -84,7 +71,7 @@ test "whatever runs or fails, no start goes back from a printed address" (copies
     later = run_command("")
     expect later.exit_code == 0
     for run in runs {
-      for prefix in ["fe80::/64", p] {
+      for prefix in [link_local, p] {
         if printed_counter(run, prefix) is some(printed) {
           expect printed_counter(later, prefix) is some(counter) and counter >= printed
         }
@@ -144,7 +131,7 @@ data Neighbor {
 }
 
 fn Neighbor.prefix(self) -> Text {
-  if @is_link_local { "fe80::/64" } else { p }
+  if @is_link_local { link_local } else { p }
 }
 
 fn Neighbor.spelling(self) -> Text {
@@ -164,7 +151,7 @@ fn Neighbor.spelling(self) -> Text {
 
 test "each prefix gets its first address that no neighbor has" (neighbors: List<Neighbor>)
     with scenarios {
-  free = ["fe80::/64", p].map(prefix => {
+  free = [link_local, p].map(prefix => {
     taken = neighbors.filter(other => other.prefix() == prefix).map(other => Int(other.counter))
     counter = [0, 1, 2, 3].first_where(n => not taken.has(n)) else panic("nobody has the last")
     first_addresses(prefix)[counter]
@@ -182,8 +169,7 @@ fn mode_of(file: Path) -> Int? {
 
 // Leaves what an earlier version of the host did, once it had been told that A is taken.
 fn leave_readable_counters() {
-  saved = codec.from_hex("81a6ba621f02000100b80d01200169911e5227c08b9e") else panic("it's hex")
-  write_file(counters_file, saved)
+  write_file(counters_file, saved_with_b)
   expect mode_of(counters_file) == some(0o644)
 }
 
@@ -238,8 +224,7 @@ test "the counters are stored at the first start, and then only when they change
     expect run_counting_stores("") == (prints(l0, a), 1)
     expect run_counting_stores(a) == (prints(l0, b), 1)
 
-    options = List.filled_by(15, n => option("fd00:0:0:{(n + 1).hex(1)}::/64"))
-    write_file("advertisement.bin", message(options))
+    write_file("advertisement.bin", fifteen_prefixes())
     (run, stores) = run_counting_stores("")
     expect run.exit_code == 0 and run.stdout.lines().size == 16
     expect stores == 0

@@ -28,3 +28,8 @@ pub fn message(options: [List<u8>]) -> List<u8> {
   for each_option in options { bytes.extend(each_option) }
   bytes
 }
+
+// Returns a message with fd00:0:0:1::/64 to fd00:0:0:f::/64, which just fill a new table.
+pub fn fifteen_prefixes(valid: u32 = 86400, preferred: u32 = 14400) -> List<u8> {
+  message(List.filled_by(15, n => option("fd00:0:0:{(n + 1).hex(1)}::/64", valid, preferred)))
+}

@@ -1,12 +1,9 @@
-// Compares the address table with a slow version that follows the ticket's words.
+// Compares the address table with a slow version that follows README.md and NOTES.md.
 
 import random
-import stableiid {
-  AddressTable, BadLimit, Lifetime, NotHeld, Outcome, Prefix, Secret, State, derive,
-}
+import stableiid { AddressTable, BadLimit, Lifetime, NotHeld, Outcome, Prefix, State }
+import ./fixtures { address_for, link_local, new_table, restored }
 import ./messages { forever, message, option }
-
-const key = "sixteen byte key"
 
 // The model keeps lifetimes as plain numbers, and forever is larger than any other.
 const endless = 1 << 40
@@ -16,10 +13,6 @@ data Row { prefix: Text, counter: Int, has_passed: Bool, valid: Int, preferred: 
 data Model { rows: List<Row>, passed: Map<Text, Int>, limit: Int = endless }
 data Offer { prefix: Text, valid: u32, preferred: u32 }
 
-fn address_for(prefix: Str, counter: Int) -> stableiid.Address {
-  derive(Secret.from_bytes(key), Prefix.parse(prefix), "wlan0", "home", u64(counter))
-}
-
 fn Model.add(edit self, prefix: Str, valid: Int, preferred: Int) {
   counter = @passed.get(prefix) else 0
   @rows.push(Row { prefix, counter, has_passed: false, valid, preferred })
@@ -28,13 +21,13 @@ fn Model.add(edit self, prefix: Str, valid: Int, preferred: Int) {
 fn Model.restart(edit self) {
   @rows.clear()
   @limit = endless
-  @add("fe80::/64", endless, endless)
+  @add(link_local, endless, endless)
 }
 
 fn Model.offer(edit self, offer: Offer) -> Outcome {
   valid = if offer.valid == forever { endless } else { Int(offer.valid) }
   preferred = if offer.preferred == forever { endless } else { Int(offer.preferred) }
-  if offer.prefix == "fe80::/64" { return :ignored(:link_local_or_multicast) }
+  if offer.prefix == link_local { return :ignored(:link_local_or_multicast) }
   if preferred > valid { return :ignored(:preferred_exceeds_valid) }
   for edit row in @rows {
     if row.prefix != offer.prefix { continue }
@@ -87,7 +80,7 @@ fn any_lifetime(edit rng: random.Rng) -> u32 { lifetimes[rng.below(lifetimes.siz
 
 fn any_offer(edit rng: random.Rng, prefixes: Int) -> Offer {
   n = rng.below(prefixes + 1)
-  prefix: Text = if n == 0 { "fe80::/64" } else { "fd00:{n}::/64" }
+  prefix: Text = if n == 0 { link_local } else { "fd00:{n}::/64" }
   Offer { prefix, valid: any_lifetime(edit rng), preferred: any_lifetime(edit rng) }
 }
 
@@ -131,7 +124,7 @@ fn change_limit(edit real: AddressTable, edit model: Model, edit rng: random.Rng
 // Three prefixes meet each other often, and forty fill the table.
 fn compare_on_a_run(seed: u64, is_crowded: Bool, sets_limits: Bool) {
   var rng = random.new(seed), model = Model { rows: [], passed: Map() }
-  var real = AddressTable.new(Secret.from_bytes(key), "wlan0", "home")
+  var real = new_table()
   model.restart()
   for _ in 0..80 {
     match rng.below(if sets_limits { 13 } else { 10 }) {
@@ -147,7 +140,7 @@ fn compare_on_a_run(seed: u64, is_crowded: Bool, sets_limits: Bool) {
         model.elapse(seconds)
       }
       5 => {
-        real = AddressTable.restore(Secret.from_bytes(key), "wlan0", "home", real.save())
+        real = restored(real.save())
         model.restart()
       }
       6..=9 => report(edit real, edit model, edit rng)
