@@ -60,8 +60,7 @@ pub fn table_with_b() -> AddressTable {
   addresses
 }
 
-// Returns a line for each entry. A failed prefix has no address, so its line begins with the
-// prefix.
+// Returns a line for each entry. A failed one has its prefix in place of an address.
 pub fn listing(addresses: AddressTable) -> List<Text> {
   addresses.entries().map(entry => {
     name = if entry.address is some(address) { "{address}" } else { "{entry.prefix}" }
