@@ -29,6 +29,11 @@ test "names are hashed whole, and byte for byte" {
     == "fe80::e36a:43d2:29e7:a89c"
 }
 
+test "a secret of all zeros and empty names are taken" {
+  expect "{derive(Secret.from_bytes([u8(0); 16]), Prefix.parse("fe80::/64"), "", "", 0)}"
+    == "fe80::e94e:8f88:34be:34c9"
+}
+
 test "an address gives its identifier and its bytes" {
   address = address_on("2001:db8:1:2::/64", "home", 0)
   expect address.identifier() == U128 { low: 0x4719_6cac_6736_472b }

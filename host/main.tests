@@ -30,6 +30,27 @@ test "an address that replaced a duplicate is still there after a restart" with 
   })
 }
 
+test "a malformed advertisement is dropped, with a warning" with scenarios {
+  in_fresh_folder(() => {
+    write_file("advertisement.bin", message([option(p)])[..47])
+    run = run_command("")
+    expect run.exit_code == 0 and run.stdout == "{l0} preferred forever/forever\n"
+    expect run.stderr.contains("dropped an advertisement")
+  })
+}
+
+test "counters that were stored under another secret are refused, and kept" with scenarios {
+  in_fresh_folder(() => {
+    expect run_command(a) == prints(l0, b)
+    before = read_file_bytes(counters_file)
+    write_file("host.key", "sixteen byte kez")
+    run = run_command("")
+    expect run.exit_code == 1 and run.stdout == ""
+    expect run.stderr.contains("those bytes are damaged, or were saved under another secret")
+    expect read_file_bytes(counters_file) == before
+  })
+}
+
 test "a copy that runs at the same time doesn't undo a move" with scenarios {
   in_fresh_folder(() => {
     runs = simulate(only: [], () => tasks.map([l0, ""], taken => run_command(taken)))
@@ -106,6 +127,10 @@ test "a neighbor's address is given up, though it's spelled another way" with sc
     ("fe80:0:0:0:de91:fc22:895a:ed27", prints(l1, a)),
   )
   in_fresh_folder(() => { expect run_command(taken) == expected })
+}
+
+test "a neighbor's IPv4 address collides with nothing" with scenarios {
+  in_fresh_folder(() => { expect run_command("192.0.2.1") == prints(l0, a) })
 }
 
 test "an argument that isn't an address is named, and changes nothing" with scenarios {

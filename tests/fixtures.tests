@@ -12,11 +12,12 @@ pub const link_local = "fe80::/64"
 pub const l0 = "fe80::de91:fc22:895a:ed27"
 pub const l1 = "fe80::6c80:9c3b:6a8f:8a35"
 
-// The prefix that the router advertises, and its addresses for counters 0, 1 and 2.
+// The prefix that the router advertises, and its addresses for counters 0, 1, 2 and 255.
 pub const p = "2001:db8:1:2::/64"
 pub const a = "2001:db8:1:2:85cc:22a3:2f1b:43f9"
 pub const b = "2001:db8:1:2:a07f:3eb6:c17e:f7f1"
 pub const c = "2001:db8:1:2:b8d:a0d2:63e9:9d7f"
+pub const z = "2001:db8:1:2:ec41:d190:772f:6bf9"
 
 // An advertisement with an MTU option, and then P with the lifetimes 86400 and 14400.
 pub const m: List<u8> = from_hex(

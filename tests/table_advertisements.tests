@@ -36,6 +36,15 @@ test "each option is ignored for its first reason, or else taken" {
   expect listing(addresses) == [l0_line, "fd00::578c:d9d6:d164:bf07 tentative forever/forever"]
 }
 
+test "only the first two bytes of the header matter, and a message needn't have options" {
+  var addresses = new_table()
+  expect addresses.receive(concat([[134, 0], [u8(0); 14], option(p)])) == [:added]
+  expect listing(addresses) == [l0_line, "{a} tentative 86400/14400"]
+  expect addresses.receive(concat([[134, 0], [u8(0xff); 14], option(p)])) == [:refreshed]
+  expect addresses.receive(message([])).is_empty()
+  expect listing(addresses) == [l0_line, "{a} tentative 86400/14400"]
+}
+
 test "a malformed message changes nothing, even if it begins well" {
   var addresses = new_table()
   expect addresses.receive(m[..m.size - 1]) fails :bad_option(24)

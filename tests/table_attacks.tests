@@ -2,7 +2,7 @@
 
 import stableiid { Outcome }
 import ./fixtures {
-  a, address_for, b, l0_line, listing, m, p, restored, table_with_b, table_with_limit,
+  a, address_for, b, l0_line, listing, m, new_table, p, restored, table_with_b, table_with_limit, z,
 }
 import ./messages { fifteen_prefixes, forever, message, option }
 
@@ -56,4 +56,22 @@ test "a failed prefix stays failed while it's advertised, until the table is ope
   addresses = restored(addresses.save())
   _ = addresses.receive(m)
   expect listing(addresses) == [l0_line, "{b} tentative 86400/14400"]
+}
+
+test "a prefix whose last address passed has a single attempt, even after a restart" {
+  var addresses = new_table()
+  advertisement = message([option(p)])
+  _ = addresses.receive(advertisement)
+  for counter in 0..255 { _ = addresses.report_duplicate(address_for(p, counter)) }
+  addresses.report_passed(address_for(p, 255))
+
+  addresses = restored(addresses.save())
+  expect addresses.receive(advertisement) == [:added]
+  expect listing(addresses) == [l0_line, "{z} tentative 86400/14400"]
+  expect addresses.report_duplicate(address_for(p, 255)) == :exhausted
+
+  addresses.elapse(86400)
+  expect listing(addresses) == [l0_line]
+  expect addresses.receive(advertisement) == [:added]
+  expect listing(addresses) == [l0_line, "{z} tentative 86400/14400"]
 }

@@ -1,8 +1,8 @@
 // What the table does with the results of duplicate address detection.
 
-import stableiid { NotHeld }
-import ./fixtures { a, address_for, b, l0_line, listing, m, new_table, p }
-import ./messages { message, option }
+import stableiid { NotHeld, Outcome }
+import ./fixtures { a, address_for, b, l0_line, link_local, listing, m, new_table, p, restored }
+import ./messages { fifteen_prefixes, message, option }
 
 test "a duplicate is replaced by the next counter's address, once" {
   var addresses = new_table()
@@ -45,4 +45,29 @@ test "a prefix fails when its attempts run out, and stays failed until it leaves
   expect listing(addresses) == [l0_line]
   expect addresses.receive(m) == [:added]
   expect listing(addresses) == [l0_line, "{a} tentative 86400/14400"]
+}
+
+test "a failed link-local prefix stays failed until the table is opened again" {
+  var addresses = new_table()
+  for counter in 0..255 {
+    _ = addresses.report_duplicate(address_for(link_local, counter))
+  }
+
+  expect addresses.report_duplicate(address_for(link_local, 255)) == :exhausted
+
+  failed_line = "{link_local} failed forever/forever"
+  expect listing(addresses) == [failed_line]
+  addresses.elapse(4294967296)
+  expect listing(addresses) == [failed_line]
+  expect addresses.receive(message([option(p)])) == [:added]
+  expect listing(addresses) == [failed_line, "{a} tentative 86400/14400"]
+  expect listing(restored(addresses.save())) == [l0_line]
+}
+
+test "a failed prefix takes one of the 16 places" {
+  var addresses = new_table()
+  _ = addresses.receive(message([option(p)]))
+  for counter in 0..256 { _ = addresses.report_duplicate(address_for(p, counter)) }
+  expect addresses.receive(fifteen_prefixes())
+    == List.filled(14, Outcome.added) + [:ignored(:table_full)]
 }

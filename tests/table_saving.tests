@@ -2,8 +2,8 @@
 
 import stableiid { AddressTable, BadSave, Secret }
 import ./fixtures {
-  a, address_for, b, interface, key, l0_line, link_local, listing, m, network, new_table, p,
-  restored, saved_with_b, table_with_b,
+  a, address_for, b, from_hex, interface, key, l0_line, l1, link_local, listing, m, network,
+  new_table, p, restored, saved_with_b, table_with_b,
 }
 import ./messages { message, option }
 
@@ -99,4 +99,25 @@ test "the saved bytes are fixed" {
   var addresses = restored(saved_with_b)
   _ = addresses.receive(m)
   expect listing(addresses) == [l0_line, "{b} tentative 86400/14400"]
+}
+
+test "the saved bytes of two prefixes are fixed, and passing again doesn't reorder them" {
+  var addresses = new_table()
+  advertisement = message([option(p)])
+  _ = addresses.receive(advertisement)
+  for prefix in [p, link_local] {
+    _ = addresses.report_duplicate(address_for(prefix, 0))
+    addresses.report_passed(address_for(prefix, 1))
+  }
+
+  saved = from_hex("81a6ba641f02000100b80d0120011f00000000000080fe01" + "58819a7f3f1c6b5b")
+  expect addresses.save() == saved
+
+  addresses = restored(saved)
+  l1_line = "{l1} tentative forever/forever"
+  expect listing(addresses) == [l1_line]
+  expect addresses.receive(advertisement) == [:added]
+  expect listing(addresses) == [l1_line, "{b} tentative 86400/14400"]
+  for prefix in [link_local, p] { addresses.report_passed(address_for(prefix, 1)) }
+  expect addresses.save() == saved
 }
