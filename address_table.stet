@@ -2,10 +2,11 @@
 
 import u128 { U128 }
 import ./advertisement { BadAdvertisement, Offer, Reason, is_well_formed, prefix_options }
-import ./candidates { Link, Secret }
+import ./candidates { Link }
 import ./counters { BadSave, Counters, is_tagged }
 import ./lifetime { Lifetime, refreshed_valid }
 import ./prefix { Prefix }
+import ./secret { Secret }
 import ./stableiid { Address, derive, max_attempts, usable_among }
 
 const max_prefixes = 16

@@ -11,36 +11,14 @@
 //
 // Any change to this gives every host a new address.
 
-import siphash
 import u128 { U128 }
 import ./prefix { Prefix }
+import ./secret { Secret }
 
 const header_size = 27
 const low_half: u8 = 0
 const high_half: u8 = 1
 const saved_counters: u8 = 2
-
-// The host's 128-bit key. The field is private, so other code can't print it or read it back.
-pub type Secret { key: [u8; 16] }
-
-// A secret of another size is refused, since padding would hide a damaged file, and cutting would
-// hide that a key was saved as hex.
-pub data BadSecret { size: Int }
-
-pub BadSecret is Shown {
-  fn text(self) -> Text { "a secret has 16 bytes, and not {@size}" }
-}
-
-// Takes 16 random bytes, which the host makes once, stores, and uses for nothing else.
-pub fn Secret.from_bytes(bytes: [u8]) -> Secret fails BadSecret {
-  claim succeeds == (bytes.size == 16)
-  claim if succeeds { result.bytes() == bytes }
-
-  if bytes.size != 16 { fail BadSecret { size: bytes.size } }
-  var key = [u8(0); 16]
-  key[..].copy_from(bytes)
-  Secret { key }
-}
 
 // What an address is derived from, apart from the secret and the counter.
 internal data Link { prefix: Prefix, interface: [u8], network: [u8] }
@@ -65,7 +43,7 @@ fn hash(host_secret: Secret, link: Link, attempt: u8, half: u8) -> u64 {
   message.put_be64(u64(link.interface.size))
   message.extend(link.interface)
   message.extend(link.network)
-  siphash.siphash(host_secret.key, message)
+  host_secret.hash(message)
 }
 
 // Returns the hash that ties a table's saved bytes to its secret and names. The message is the byte
@@ -80,12 +58,10 @@ internal fn tag(host_secret: Secret, interface: [u8], network: [u8], body: [u8])
   message.put_be64(u64(network.size))
   message.extend(network)
   message.extend(body)
-  siphash.siphash(host_secret.key, message)
+  host_secret.hash(message)
 }
 
 // The claims are written in terms of these definitions, which are never compiled.
-
-spec fn Secret.bytes(self) -> [u8] { @key[..] }
 
 // The prefix, followed by the two hashes' bits just as they came.
 internal spec fn candidate_spec(host_secret: Secret, link: Link, attempt: u8) -> U128 {
@@ -96,7 +72,7 @@ internal spec fn candidate_spec(host_secret: Secret, link: Link, attempt: u8) ->
 }
 
 spec fn hash_spec(host_secret: Secret, link: Link, attempt: u8, half: u8) -> u64 {
-  siphash.siphash_spec(host_secret.bytes(), message_spec(link, attempt, half), 2, 4)
+  host_secret.hash_spec(message_spec(link, attempt, half))
 }
 
 internal spec fn message_spec(link: Link, attempt: u8, half: u8) -> [u8] {
@@ -109,7 +85,7 @@ internal spec fn message_spec(link: Link, attempt: u8, half: u8) -> [u8] {
 }
 
 internal spec fn tag_spec(host_secret: Secret, interface: [u8], network: [u8], body: [u8]) -> u64 {
-  siphash.siphash_spec(host_secret.bytes(), tag_message_spec(interface, network, body), 2, 4)
+  host_secret.hash_spec(tag_message_spec(interface, network, body))
 }
 
 internal spec fn tag_message_spec(interface: [u8], network: [u8], body: [u8]) -> [u8] {

@@ -25,9 +25,3 @@ test "moving a letter from one name to the other changes the candidate" {
   expect candidate_hex("fe80::/64", "eth0", "lab", 0)
     != candidate_hex("fe80::/64", "eth", "0lab", 0)
 }
-
-test "a secret of the wrong size is refused" {
-  size = each(0, 15, 17, 32)
-  expect Secret.from_bytes(List.filled(size, u8(7))) fails BadSecret { size }
-  expect "{BadSecret { size }}" == "a secret has 16 bytes, and not {size}"
-}

@@ -4,8 +4,9 @@
 // candidates.stet describes. The secret and the names only reach them through the tag.
 
 import bytes { Bytes }
-import ./candidates { Secret, tag, tag_spec }
+import ./candidates { tag, tag_spec }
 import ./prefix { Prefix }
+import ./secret { Secret }
 
 const tag_size = 8
 

@@ -8,9 +8,10 @@ import addr
 import siphash
 import u128 { U128 }
 import ./address_table { AddressTable, Entry }
-import ./candidates { Link, Secret, candidate_spec, message_spec, tag_message_spec }
+import ./candidates { Link, candidate_spec, message_spec, tag_message_spec }
 import ./prefix { Prefix, bit, wire_bit, written_prefix }
 import ./reserved { is_reserved_spec, is_subnet_anycast, is_subnet_router_anycast }
+import ./secret { Secret }
 import ./stableiid { Address, derive, max_attempts, usable_among }
 
 // From the bits that a router advertised to the host's address, no bit of the prefix changes.

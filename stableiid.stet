@@ -20,12 +20,13 @@ import ./counters
 import ./lifetime
 import ./prefix as prefixes
 import ./reserved { is_reserved, is_reserved_spec }
+import ./secret
 
 pub type Prefix = prefixes.Prefix
 pub type Length = prefixes.Length
 pub type BadPrefix = prefixes.BadPrefix
-pub type Secret = candidates.Secret
-pub type BadSecret = candidates.BadSecret
+pub type Secret = secret.Secret
+pub type BadSecret = secret.BadSecret
 pub type AddressTable = address_table.AddressTable
 pub type Entry = address_table.Entry
 pub type State = address_table.State

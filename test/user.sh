@@ -38,4 +38,5 @@ test "$("$work/program")" = "fe80::de91:fc22:895a:ed27"
 
 refuses 'Console.print("{address} {host_secret}")' not-printable
 refuses 'Console.print("{address} {host_secret.key}")' private-field
+refuses 'Console.print("{address} {host_secret.hash([2])}")' not-public
 refuses 'Console.print("{stableiid.Address { ..address, bits: prefix.bits }}")' private-field
