@@ -4,10 +4,11 @@ import u128 { U128 }
 import ./advertisement { BadAdvertisement, Offer, Reason, is_well_formed, prefix_options }
 import ./candidates { Link }
 import ./counters { BadSave, Counters, is_tagged }
+import ./identity { Identity }
 import ./lifetime { Lifetime, refreshed_valid }
 import ./prefix { Prefix }
 import ./secret { Secret }
-import ./stableiid { Address, derive, max_attempts, usable_among }
+import ./stableiid { Address }
 
 const max_prefixes = 16
 const max_limit = 0xffff_fffe  // The longest lifetime that a router can give, short of forever.
@@ -53,8 +54,6 @@ pub type AddressTable { identity: Identity, slots: List<Slot>, counters: Counter
     every j in 0..i { @slots[j].prefix != @slots[i].prefix }
   }
 
-data Identity { host_secret: Secret, interface: List<u8>, network: List<u8> }
-
 // `held` is none once the attempts have run out.
 data Slot { prefix: Prefix, held: Held?, valid: Lifetime, preferred: Lifetime }
 
@@ -63,7 +62,7 @@ data Held { address: Address, counter: u8, has_passed: Bool }
 // Opens a table for a host that has nothing saved. The names are those that `derive` takes.
 pub fn AddressTable.new(host_secret: Secret, interface: [u8], network: [u8]) -> AddressTable
     uses nothing {
-  open(host_secret, interface, network, Counters.new())
+  open(Identity.new(host_secret, interface, network), Counters.new())
 }
 
 // Opens a table with the bytes that `save` gave. They restore the counters, and nothing else.
@@ -73,27 +72,23 @@ pub fn AddressTable.restore(
   network: [u8],
   saved: [u8],
 ) -> AddressTable fails BadSave uses nothing {
-  claim if succeeds { is_tagged(host_secret, interface, network, saved) }
+  claim if succeeds {
+    is_tagged(Identity.new(host_secret, interface, network), saved)
+  }
 
-  open(host_secret, interface, network, Counters.restore(host_secret, interface, network, saved))
+  identity = Identity.new(host_secret, interface, network)
+  counters = Counters.restore(identity, saved)
+  open(identity, counters)
 }
 
-fn open(
-  host_secret: Secret,
-  interface: [u8],
-  network: [u8],
-  take counters: Counters,
-) -> AddressTable {
-  identity = Identity { host_secret, interface: copy interface, network: copy network }
+fn open(take identity: Identity, take counters: Counters) -> AddressTable {
   offer = Offer { prefix: Prefix.of_64(link_local), valid: :forever, preferred: :forever }
   first = new_slot(identity, counters, offer)
   AddressTable { identity, slots: [first], counters, limit: :forever }
 }
 
 // Returns the bytes for the host to store. Only `report_passed` changes them.
-pub fn AddressTable.save(self) -> List<u8> {
-  @counters.save(@identity.host_secret, @identity.interface, @identity.network)
-}
+pub fn AddressTable.save(self) -> List<u8> { @counters.save(@identity) }
 
 // Limits the lifetimes that advertisements give from now on. A prefix that's already listed keeps
 // its own until it's next advertised, and even then keeps its two hours. The limit isn't saved.
@@ -204,7 +199,7 @@ pub fn AddressTable.report_duplicate(edit self, address: Address) -> Retry fails
   }
 
   (at, held) = @locate(address)
-  next = @identity.hold(address.prefix, u64(held.counter) + 1)
+  next = hold(@identity, address.prefix, u64(held.counter) + 1)
   @slots[at].held = next
   if next is some(replacement) { :next(replacement.address) } else { :exhausted }
 }
@@ -255,18 +250,18 @@ fn AddressTable.take_offer(edit self, offer: Offer) -> Outcome {
 }
 
 fn new_slot(identity: Identity, counters: Counters, offer: Offer) -> Slot {
-  held = identity.hold(offer.prefix, counters.get(offer.prefix))
+  held = hold(identity, offer.prefix, counters.get(offer.prefix))
   Slot { prefix: offer.prefix, held, valid: offer.valid, preferred: offer.preferred }
 }
 
 // Returns a counter's address, or none if the attempts have run out.
-fn Identity.hold(self, prefix: Prefix, counter: u64) -> Held? {
-  claim (result is none) == (counter >= @addresses(prefix).size)
+fn hold(identity: Identity, prefix: Prefix, counter: u64) -> Held? {
+  claim (result is none) == (counter >= identity.addresses(prefix).size)
   claim if result is some(held) {
-    held.counter == counter and not held.has_passed and held.is_derived(self, prefix)
+    held.counter == counter and not held.has_passed and held.is_derived(identity, prefix)
   }
 
-  address = derive(@host_secret, prefix, @interface, @network, counter) catch _ { return none }
+  address = identity.derive(prefix, counter) catch _ { return none }
   Held { address, counter: u8(counter), has_passed: false }
 }
 
@@ -291,15 +286,6 @@ fn Slot.state(self) -> State {
 }
 
 // The claims are written in terms of these definitions, which are never compiled.
-
-// The address that `derive` gives for each counter, in order.
-spec fn Identity.addresses(self, prefix: Prefix) -> [U128] {
-  usable_among(
-    @host_secret,
-    Link { prefix, interface: @interface, network: @network },
-    max_attempts,
-  )
-}
 
 spec fn Held.is_derived(self, identity: Identity, prefix: Prefix) -> Bool {
   @address.prefix == prefix and identity.addresses(prefix).get(@counter) == some(@address.bits)

@@ -18,7 +18,6 @@ import ./secret { Secret }
 const header_size = 27
 const low_half: u8 = 0
 const high_half: u8 = 1
-const saved_counters: u8 = 2
 
 // What an address is derived from, apart from the secret and the counter.
 internal data Link { prefix: Prefix, interface: [u8], network: [u8] }
@@ -46,21 +45,6 @@ fn hash(host_secret: Secret, link: Link, attempt: u8, half: u8) -> u64 {
   host_secret.hash(message)
 }
 
-// Returns the hash that ties a table's saved bytes to its secret and names. The message is the byte
-// 2, then each name after its size in 8 bytes, and then the body. No candidate's message begins
-// with 2, so a tag says nothing about any address. A change to this loses every host's counters.
-internal fn tag(host_secret: Secret, interface: [u8], network: [u8], body: [u8]) -> u64 {
-  claim result == tag_spec(host_secret, interface, network, body)
-
-  var message: List<u8> = [saved_counters]
-  message.put_be64(u64(interface.size))
-  message.extend(interface)
-  message.put_be64(u64(network.size))
-  message.extend(network)
-  message.extend(body)
-  host_secret.hash(message)
-}
-
 // The claims are written in terms of these definitions, which are never compiled.
 
 // The prefix, followed by the two hashes' bits just as they came.
@@ -82,17 +66,4 @@ internal spec fn message_spec(link: Link, attempt: u8, half: u8) -> [u8] {
     + big_endian_bytes(link.interface.size, 8)
     + link.interface
     + link.network
-}
-
-internal spec fn tag_spec(host_secret: Secret, interface: [u8], network: [u8], body: [u8]) -> u64 {
-  host_secret.hash_spec(tag_message_spec(interface, network, body))
-}
-
-internal spec fn tag_message_spec(interface: [u8], network: [u8], body: [u8]) -> [u8] {
-  [2]
-    + big_endian_bytes(interface.size, 8)
-    + interface
-    + big_endian_bytes(network.size, 8)
-    + network
-    + body
 }

@@ -8,7 +8,8 @@ import addr
 import siphash
 import u128 { U128 }
 import ./address_table { AddressTable, Entry }
-import ./candidates { Link, candidate_spec, message_spec, tag_message_spec }
+import ./candidates { Link, candidate_spec, message_spec }
+import ./counters { tag_message_spec }
 import ./prefix { Prefix, bit, wire_bit, written_prefix }
 import ./reserved { is_reserved_spec, is_subnet_anycast, is_subnet_router_anycast }
 import ./secret { Secret }

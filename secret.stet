@@ -26,7 +26,7 @@ pub fn Secret.from_bytes(bytes: [u8]) -> Secret fails BadSecret {
 
 // Returns a message's SipHash-2-4. A user mustn't be able to call this, since it would give away
 // addresses and forge saved bytes. Each use begins its messages with a byte of its own: 0 and 1 in
-// candidates.stet, and 2 for the tag of the saved bytes.
+// candidates.stet, and 2 in counters.stet.
 internal fn Secret.hash(self, message: [u8]) -> u64 {
   claim result == @hash_spec(message)
 
