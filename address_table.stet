@@ -45,8 +45,12 @@ pub BadLimit is Shown {
   }
 }
 
-// `limit` is forever when the host hasn't set one.
-pub type AddressTable { identity: Identity, slots: List<Slot>, counters: Counters, limit: Lifetime }
+pub type AddressTable {
+  identity: Identity,
+  slots: List<Slot>,
+  counters: Counters,
+  internal readonly limit: Lifetime,  // This is forever when the host hasn't set one.
+}
   claim not @limit.is_over()
   claim @slots.size <= 16
   claim every slot in @slots { slot.is_sound(@identity) }
@@ -212,7 +216,7 @@ fn AddressTable.locate(self, address: Address) -> (Size, Held) fails NotHeld {
   fail NotHeld { address }
 }
 
-fn AddressTable.take_offer(edit self, offer: Offer) -> Outcome {
+fn AddressTable.take_offer(edit self, advertised: Offer) -> Outcome {
   claim spares(old @slots, @slots)
   claim keeps_to(@limit, old @slots, @slots)
   claim every at in old @slots.size..@slots.size { @is_at_start(@slots[at]) }
@@ -220,32 +224,28 @@ fn AddressTable.take_offer(edit self, offer: Offer) -> Outcome {
   // Each lifetime is the advertised one or the limit, whichever is less, apart from the two hours.
   claim if result is not :ignored(_) {
     any at in 0..@slots.size {
-      @slots[at].prefix == offer.prefix
-        and @slots[at].preferred.length() == min(offer.preferred.length(), @limit.length())
+      @slots[at].prefix == advertised.prefix
+        and @slots[at].preferred.length() == min(advertised.preferred.length(), @limit.length())
         and @slots[at].valid.length() == max(
-          min(offer.valid.length(), @limit.length()),
+          min(advertised.valid.length(), @limit.length()),
           if result is :added { 0 } else { (old @slots)[at].valid.up_to_two_hours() },
         )
     }
   }
 
   // The offer is cut before the two-hour rule sees it. Otherwise a short limit would let any
-  // advertisement take those two hours away.
-  limited = Offer {
-    ..offer,
-    valid: offer.valid.cut_to(@limit),
-    preferred: offer.preferred.cut_to(@limit),
-  }
+  // advertisement take those two hours away. A limit is never 0, so the cut expires nothing.
+  offer = advertised.cut_to(@limit)
 
   if @slots.find_where(slot => slot.prefix == offer.prefix) is some(at) {
-    @slots[at].valid = refreshed_valid(@slots[at].valid, limited.valid)
-    @slots[at].preferred = limited.preferred
+    @slots[at].valid = refreshed_valid(@slots[at].valid, offer.valid)
+    @slots[at].preferred = offer.preferred
     return :refreshed
   }
 
   if offer.valid.is_over() { return :ignored(:new_but_expired) }
   if @slots.size >= max_prefixes { return :ignored(:table_full) }
-  @slots.push(new_slot(@identity, @counters, limited))
+  @slots.push(new_slot(@identity, @counters, offer))
   :added
 }
 
@@ -308,10 +308,6 @@ internal spec fn AddressTable.holds(self, address: Address) -> Bool {
   any slot in @slots { slot.held is some(held) and held.address == address }
 }
 
-internal spec fn AddressTable.limit_in_seconds(self) -> Int? {
-  if @limit is :seconds(seconds) { Int(seconds) } else { none }
-}
-
 // The address that a prefix would get if it were added now.
 internal spec fn AddressTable.start(self, prefix: Prefix) -> U128? {
   @identity.addresses(prefix).get(@counters.get(prefix))
@@ -341,9 +337,11 @@ spec fn spares(before: [Slot], after: [Slot]) -> Bool {
   }
 }
 
-// Whether each lifetime that's above the limit was at least as long before.
+// Whether no lifetime was raised above the limit, and no prefix was added with a longer one.
 spec fn keeps_to(limit: Lifetime, before: [Slot], after: [Slot]) -> Bool {
   every at in 0..after.size {
+    // A refresh has to leave two hours, so it may shorten a valid lifetime and still leave it above
+    // the limit. A preferred one has no such floor, so it's only above if it wasn't touched.
     (after[at].valid.length() <= limit.length()
         or (at < before.size and after[at].valid.length() <= before[at].valid.length()))
       and (after[at].preferred.length() <= limit.length()

@@ -34,6 +34,10 @@ pub type Reason =
 internal data Offer { prefix: Prefix, valid: Lifetime, preferred: Lifetime }
   where prefix.length == 64 and not preferred.exceeds(valid)
 
+internal fn Offer.cut_to(self, limit: Lifetime) -> Offer {
+  Offer { ..self, valid: @valid.cut_to(limit), preferred: @preferred.cut_to(limit) }
+}
+
 internal type PrefixOption = usable(Offer) | unusable(Reason)
 
 // Returns the message's Prefix Information options, in order.

@@ -10,6 +10,7 @@ import u128 { U128 }
 import ./address_table { AddressTable, Entry }
 import ./candidates { Link, candidate_spec, message_spec }
 import ./counters { tag_message_spec }
+import ./lifetime { Lifetime }
 import ./prefix { Prefix, bit, wire_bit, written_prefix }
 import ./reserved { is_reserved_spec, is_subnet_anycast, is_subnet_router_anycast }
 import ./secret { Secret }
@@ -245,7 +246,7 @@ pub fn restarted(addresses: AddressTable, host_secret: Secret, link: Link) -> Ad
   claim succeeds and result.start(link.prefix) == addresses.start(link.prefix)
   claim succeeds and result.entries().size == 1
   claim succeeds and result.is_starting(link.prefix)
-  claim succeeds and result.limit_in_seconds() is none
+  claim succeeds and result.limit == :forever
 
   AddressTable.restore(host_secret, link.interface, link.network, addresses.save())
 }
@@ -297,8 +298,10 @@ pub fn no_advertisement_outlasts_the_limit(
   history: [Step],
   message: [u8],
 ) -> (List<Entry>, List<Entry>) {
+  spec limit = limit_after(history).length()
+
   claim succeeds
-  claim if succeeds and limit_after(history) is some(limit) {
+  claim if succeeds {
     every at, entry in result.1 {
       if result.0.get(at) is some(was) {
         entry.prefix == was.prefix
@@ -312,7 +315,7 @@ pub fn no_advertisement_outlasts_the_limit(
 
   var addresses = AddressTable.new(host_secret, link.interface, link.network)
   for at, step in history {
-    invariant addresses.limit_in_seconds() == limit_after(history[..at])
+    invariant addresses.limit == limit_after(history[..at])
 
     _ = take_step(edit addresses, host_secret, link, step)
   }
@@ -322,16 +325,16 @@ pub fn no_advertisement_outlasts_the_limit(
   (before, addresses.entries())
 }
 
-// The limit that the host believes it has.
-spec fn limit_after(history: [Step]) -> Int? {
-  last = history.last() else return none
+// The limit that the host believes it has, which is forever if it has none.
+spec fn limit_after(history: [Step]) -> Lifetime {
+  last = history.last() else return :forever
   next_limit(limit_after(history[..history.size - 1]), last)
 }
 
-spec fn next_limit(limit: Int?, step: Step) -> Int? {
+spec fn next_limit(limit: Lifetime, step: Step) -> Lifetime {
   match step {
-    :set_limit(seconds) if 1 <= seconds <= 4_294_967_294 => seconds
-    :lift_limit | :restart => none
+    :set_limit(seconds) if 1 <= seconds <= 4_294_967_294 => :seconds(u32(seconds))
+    :lift_limit | :restart => :forever
     else => limit
   }
 }
@@ -355,7 +358,7 @@ fn take_step(
       }
   }
 
-  claim addresses.limit_in_seconds() == next_limit((old addresses).limit_in_seconds(), step)
+  claim addresses.limit == next_limit((old addresses).limit, step)
   claim if succeeds and result is not none { link.prefix.length == 64 }
   claim if step is :restart or not (old addresses).lists(link.prefix) {
     addresses.is_starting(link.prefix)
