@@ -146,7 +146,9 @@ pub fn AddressTable.receive(edit self, message: [u8]) -> List<Outcome> fails Bad
   claim spares(old @slots, @slots)
   claim keeps_to(@limit, old @slots, @slots)
   claim @identity == old @identity and identical(@counters, old @counters) and @limit == old @limit
-  claim every at in old @slots.size..@slots.size { @is_at_start(@slots[at]) }
+  claim every at in old @slots.size..@slots.size {
+    @slots[at].address_bits() == @remembered_address(@slots[at].prefix)
+  }
 
   // The whole message is read first, so that a bad option at its end changes nothing.
   options = prefix_options(message)
@@ -174,9 +176,11 @@ pub fn AddressTable.elapse(edit self, seconds: u64) {
 pub fn AddressTable.report_passed(edit self, address: Address) fails NotHeld {
   claim succeeds == (old self).holds(address)
   claim if fails { identical(self, old self) }
-  claim if succeeds { @start(address.prefix) == some(address.bits) }
+  claim if succeeds { @remembered_address(address.prefix) == some(address.bits) }
   claim every other: Prefix {
-    if other.length == 64 and other != address.prefix { @start(other) == (old self).start(other) }
+    if other.length == 64 and other != address.prefix {
+      @remembered_address(other) == (old self).remembered_address(other)
+    }
   }
 
   (at, held) = @locate(address)
@@ -219,7 +223,9 @@ fn AddressTable.locate(self, address: Address) -> (Size, Held) fails NotHeld {
 fn AddressTable.take_offer(edit self, advertised: Offer) -> Outcome {
   claim spares(old @slots, @slots)
   claim keeps_to(@limit, old @slots, @slots)
-  claim every at in old @slots.size..@slots.size { @is_at_start(@slots[at]) }
+  claim every at in old @slots.size..@slots.size {
+    @slots[at].address_bits() == @remembered_address(@slots[at].prefix)
+  }
 
   // Each lifetime is the advertised one or the limit, whichever is less, apart from the two hours.
   claim if result is not :ignored(_) {
@@ -291,6 +297,8 @@ spec fn Held.is_derived(self, identity: Identity, prefix: Prefix) -> Bool {
   @address.prefix == prefix and identity.addresses(prefix).get(@counter) == some(@address.bits)
 }
 
+spec fn Slot.address_bits(self) -> U128? { @held?.address.bits }
+
 spec fn Slot.is_sound(self, identity: Identity) -> Bool {
   @prefix.length == 64
     and not @valid.is_over()
@@ -308,8 +316,8 @@ internal spec fn AddressTable.holds(self, address: Address) -> Bool {
   any slot in @slots { slot.held is some(held) and held.address == address }
 }
 
-// The address that a prefix would get if it were added now.
-internal spec fn AddressTable.start(self, prefix: Prefix) -> U128? {
+// The address for a prefix's remembered counter, which it would get if it were added now.
+internal spec fn AddressTable.remembered_address(self, prefix: Prefix) -> U128? {
   @identity.addresses(prefix).get(@counters.get(prefix))
 }
 
@@ -317,15 +325,11 @@ internal spec fn AddressTable.lists(self, prefix: Prefix) -> Bool {
   any slot in @slots { slot.prefix == prefix }
 }
 
-// Whether a prefix is at its start, if it's listed at all.
-internal spec fn AddressTable.is_starting(self, prefix: Prefix) -> Bool {
+// Whether a prefix has this address, if it's listed at all.
+internal spec fn AddressTable.is_unlisted_or_has(self, prefix: Prefix, bits: U128?) -> Bool {
   every slot in @slots {
-    if slot.prefix == prefix { @is_at_start(slot) }
+    if slot.prefix == prefix { slot.address_bits() == bits }
   }
-}
-
-spec fn AddressTable.is_at_start(self, slot: Slot) -> Bool {
-  slot.held?.address.bits == @start(slot.prefix)
 }
 
 // Whether each prefix still has its place, its address and its two hours.

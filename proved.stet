@@ -238,14 +238,16 @@ pub fn lists_only_safe_addresses(addresses: AddressTable, at: Size) -> Entry? {
   listed
 }
 
-// A restart is never refused the bytes that were saved, and they give each prefix its old start.
+// A restart is never refused the bytes that were saved, and each prefix keeps its remembered
+// address.
 pub fn restarted(addresses: AddressTable, host_secret: Secret, link: Link) -> AddressTable {
   proved require addresses.is_for(host_secret, link)
 
   claim succeeds and result.is_for(host_secret, link)
-  claim succeeds and result.start(link.prefix) == addresses.start(link.prefix)
+  claim succeeds
+    and result.remembered_address(link.prefix) == addresses.remembered_address(link.prefix)
   claim succeeds and result.entries().size == 1
-  claim succeeds and result.is_starting(link.prefix)
+  claim succeeds and result.is_unlisted_or_has(link.prefix, result.remembered_address(link.prefix))
   claim succeeds and result.limit == :forever
 
   AddressTable.restore(host_secret, link.interface, link.network, addresses.save())
@@ -273,7 +275,7 @@ pub fn returns_to_the_address_that_passed(
   var last_passed: U128? = none
   for step in history {
     invariant last_passed is none
-      or (link.prefix.length == 64 and addresses.start(link.prefix) == last_passed)
+      or (link.prefix.length == 64 and addresses.remembered_address(link.prefix) == last_passed)
 
     was_absent = step is :restart or addresses.entries().all(entry => entry.prefix != link.prefix)
     if take_step(edit addresses, host_secret, link, step) is some(address) {
@@ -350,18 +352,18 @@ fn take_step(
 
   claim succeeds and addresses.is_for(host_secret, link)
   claim if succeeds and link.prefix.length == 64 {
-    addresses.start(link.prefix)
+    addresses.remembered_address(link.prefix)
       == if result is some(address) {
         some(address.bits)
       } else {
-        (old addresses).start(link.prefix)
+        (old addresses).remembered_address(link.prefix)
       }
   }
 
   claim addresses.limit == next_limit((old addresses).limit, step)
   claim if succeeds and result is not none { link.prefix.length == 64 }
   claim if step is :restart or not (old addresses).lists(link.prefix) {
-    addresses.is_starting(link.prefix)
+    addresses.is_unlisted_or_has(link.prefix, addresses.remembered_address(link.prefix))
   }
 
   match step {
