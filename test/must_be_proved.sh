@@ -6,10 +6,10 @@ set -e
 package=$PWD
 work=$(mktemp -d)
 trap 'rm -rf "$work"' EXIT
-cp -R ./*.stet proofs "$work"
+cp -R ./*.stet laws proofs "$work"
 cd "$work"
 
-for module in *.stet; do
+for module in *.stet laws/*.stet; do
   if [ "$module" = package.stet ]; then continue; fi
   cat >>"$module" <<PLANTED
 
@@ -25,5 +25,5 @@ PLANTED
     exit 1
   fi
 
-  cp "$package/$module" .
+  cp "$package/$module" "$module"
 done

@@ -1,0 +1,28 @@
+// The laws of the messages that are hashed: different inputs never make the same one.
+
+import ../candidates { Link, message_spec }
+import ../counters { tag_message_spec }
+
+// Two networks never share a hash's input, however their names are chosen.
+pub proof fn messages_are_unambiguous(a: Link, b: Link, attempts: (u8, u8), halves: (u8, u8)) {
+  require message_spec(a, attempts.0, halves.0) == message_spec(b, attempts.1, halves.1)
+
+  claim attempts.0 == attempts.1 and halves.0 == halves.1
+  claim a.prefix == b.prefix and a.interface == b.interface and a.network == b.network
+}
+
+// Saved bytes never show the hash behind one of the host's addresses, on any network.
+pub proof fn a_tag_is_no_candidate(saved_on: Link, body: [u8], link: Link, attempt: u8, half: u8) {
+  require half <= 1
+
+  claim tag_message_spec(saved_on.interface, saved_on.network, body)
+    != message_spec(link, attempt, half)
+}
+
+// Nor do two sets of names or counters share a tag's input.
+pub proof fn tags_are_unambiguous(a: Link, b: Link, a_body: [u8], b_body: [u8]) {
+  require tag_message_spec(a.interface, a.network, a_body)
+    == tag_message_spec(b.interface, b.network, b_body)
+
+  claim a.interface == b.interface and a.network == b.network and a_body == b_body
+}
