@@ -12,6 +12,7 @@ import ./lemmas {
   a_prefix_has_one_form, first_usable_comes_first, no_usable_is_lost, reserved_on_a_64,
   usable_are_candidates, usable_are_distinct,
 }
+import ./reserved_ranges { is_in_a_reserved_range }
 
 // From the bits that a router advertised to the host's address, no bit of the prefix changes.
 pub fn keeps_the_prefix(
@@ -77,7 +78,7 @@ pub fn keeps_the_prefix_as_text(
   "{derive(host_secret, Prefix.parse(advertised), interface, network, counter)}"
 }
 
-// The usual case in plain numbers, with none of the package's own definitions.
+// The usual case in plain numbers, with none of prefix.stet's or reserved.stet's definitions.
 pub fn is_safe_on_a_64(
   host_secret: Secret,
   advertised: U128,
@@ -86,14 +87,7 @@ pub fn is_safe_on_a_64(
   counter: u64,
 ) -> U128 {
   claim if succeeds { result.high == advertised.high }
-  claim if succeeds { 0 < result.low < 0xffff_ffff_ffff_ff80 }
-  claim if succeeds {
-    not (0xfdff_ffff_ffff_ff80 <= result.low <= 0xfdff_ffff_ffff_ffff)
-  }
-
-  claim if succeeds {
-    not (0x0200_5eff_fe00_0000 <= result.low <= 0x0200_5eff_feff_ffff)
-  }
+  claim if succeeds { not is_in_a_reserved_range(result.low) }
 
   derive(host_secret, Prefix.new(advertised, 64), interface, network, counter).bits
 }
@@ -105,11 +99,7 @@ pub fn gives_the_first_hash_on_a_64(stored: [u8], link: Link) -> u64 {
 
   spec hash = siphash.siphash_spec(stored, message_spec(link, 0, 0), 2, 4)
 
-  claim (succeeds and result == hash)
-    or hash == 0
-    or hash >= 0xffff_ffff_ffff_ff80
-    or 0xfdff_ffff_ffff_ff80 <= hash <= 0xfdff_ffff_ffff_ffff
-    or 0x0200_5eff_fe00_0000 <= hash <= 0x0200_5eff_feff_ffff
+  claim (succeeds and result == hash) or is_in_a_reserved_range(hash)
 
   host_secret = Secret.from_bytes(stored)
   proof first_usable_comes_first(host_secret, link, max_attempts)

@@ -3,9 +3,10 @@
 import u128 { U128 }
 import ../candidates { Link, candidate_spec }
 import ../prefix { Prefix, bit }
-import ../reserved { is_reserved_spec, is_subnet_anycast, is_subnet_router_anycast }
+import ../reserved { is_reserved_spec }
 import ../secret { Secret }
 import ../stableiid { max_attempts, usable_among }
+import ./reserved_ranges { is_in_a_reserved_range }
 
 internal proof fn usable_are_distinct(host_secret: Secret, link: Link, attempts: Int) {
   require 0 <= attempts <= max_attempts
@@ -52,8 +53,7 @@ internal proof fn first_usable_comes_first(host_secret: Secret, link: Link, atte
 }
 
 internal proof fn reserved_on_a_64(address: U128) {
-  claim is_subnet_router_anycast(address, 64) == (address.low == 0)
-  claim is_subnet_anycast(address, 64) == (address.low >= 0xffff_ffff_ffff_ff80)
+  claim is_reserved_spec(address, 64) == is_in_a_reserved_range(address.low)
 }
 
 internal proof fn a_64_is_the_high_half(prefix: Prefix, address: U128) {

@@ -7,6 +7,7 @@ import ../lifetime { Lifetime }
 import ../secret { Secret }
 import ../stableiid { Address }
 import ./lemmas { a_64_is_the_high_half, reserved_on_a_64 }
+import ./reserved_ranges { is_in_a_reserved_range }
 
 // Whatever bytes arrive, the listing keeps each address in its place, with two hours or what it had
 // left. One that passed detection isn't sent back to it. This returns the listing after the
@@ -34,9 +35,7 @@ pub fn lists_only_safe_addresses(addresses: AddressTable, at: Size) -> Entry? {
   claim if result is some(entry) and entry.address is some(address) {
     entry.prefix.length == 64
       and address.bits.high == entry.prefix.bits.high
-      and 0 < address.bits.low < 0xffff_ffff_ffff_ff80
-      and not (0xfdff_ffff_ffff_ff80 <= address.bits.low <= 0xfdff_ffff_ffff_ffff)
-      and not (0x0200_5eff_fe00_0000 <= address.bits.low <= 0x0200_5eff_feff_ffff)
+      and not is_in_a_reserved_range(address.bits.low)
   }
 
   listed = try addresses.entries().get(at)
