@@ -2,7 +2,6 @@
 
 import u128 { U128 }
 import ./advertisement { BadAdvertisement, Offer, Reason, is_well_formed, prefix_options }
-import ./candidates { Link }
 import ./counters { BadSave, Counters, is_tagged }
 import ./identity { Identity }
 import ./lifetime { Lifetime, refreshed_valid }
@@ -306,11 +305,7 @@ spec fn Slot.is_sound(self, identity: Identity) -> Bool {
     and if @held is some(held) { held.is_derived(identity, @prefix) }
 }
 
-internal spec fn AddressTable.is_for(self, host_secret: Secret, link: Link) -> Bool {
-  @identity.host_secret == host_secret
-    and @identity.interface == link.interface
-    and @identity.network == link.network
-}
+internal spec fn AddressTable.is_for(self, identity: Identity) -> Bool { @identity == identity }
 
 internal spec fn AddressTable.holds(self, address: Address) -> Bool {
   any slot in @slots { slot.held is some(held) and held.address == address }

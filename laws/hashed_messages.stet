@@ -11,16 +11,19 @@ pub proof fn messages_are_unambiguous(a: Link, b: Link, attempts: (u8, u8), halv
   claim a.prefix == b.prefix and a.interface == b.interface and a.network == b.network
 }
 
+// An interface's name, and a network's.
+pub data Names { interface: [u8], network: [u8] }
+
 // Saved bytes never show the hash behind one of the host's addresses, on any network.
-pub proof fn a_tag_is_no_candidate(saved_on: Link, body: [u8], link: Link, attempt: u8, half: u8) {
+pub proof fn a_tag_is_no_candidate(saved_on: Names, body: [u8], link: Link, attempt: u8, half: u8) {
   require half <= 1
 
   claim tag_message_spec(saved_on.interface, saved_on.network, body)
     != message_spec(link, attempt, half)
 }
 
-// Nor do two sets of names or counters share a tag's input.
-pub proof fn tags_are_unambiguous(a: Link, b: Link, a_body: [u8], b_body: [u8]) {
+// Two sets of names or counters never share a tag's input.
+pub proof fn tags_are_unambiguous(a: Names, b: Names, a_body: [u8], b_body: [u8]) {
   require tag_message_spec(a.interface, a.network, a_body)
     == tag_message_spec(b.interface, b.network, b_body)
 

@@ -2,9 +2,9 @@
 
 import u128 { U128 }
 import ../address_table { AddressTable, Entry }
-import ../candidates { Link }
+import ../identity { Identity }
 import ../lifetime { Lifetime }
-import ../secret { Secret }
+import ../prefix { Prefix }
 import ../stableiid { Address }
 import ./lemmas { a_64_is_the_high_half, reserved_on_a_64 }
 import ./reserved_ranges { is_in_a_reserved_range }
@@ -47,21 +47,26 @@ pub fn lists_only_safe_addresses(addresses: AddressTable, at: Size) -> Entry? {
   listed
 }
 
-// A restart is never refused the bytes that were saved, and each prefix keeps its remembered
-// address.
-pub fn restarted(addresses: AddressTable, host_secret: Secret, link: Link) -> AddressTable {
-  proved require addresses.is_for(host_secret, link)
+// A restart is never refused the bytes that were saved, and keeps every remembered address.
+pub fn restarted(addresses: AddressTable, identity: Identity) -> AddressTable {
+  proved require addresses.is_for(identity)
 
-  claim succeeds and result.is_for(host_secret, link)
-  claim succeeds
-    and result.remembered_address(link.prefix) == addresses.remembered_address(link.prefix)
+  claim succeeds and result.is_for(identity)
+  claim succeeds and every prefix: Prefix {
+    result.remembered_address(prefix) == addresses.remembered_address(prefix)
+  }
+
   claim succeeds and result.entries().size == 1
-  claim succeeds and result.is_unlisted_or_has(link.prefix, result.remembered_address(link.prefix))
+  claim succeeds and every prefix: Prefix {
+    result.is_unlisted_or_has(prefix, result.remembered_address(prefix))
+  }
+
   claim succeeds and result.limit == :forever
 
-  AddressTable.restore(host_secret, link.interface, link.network, addresses.save())
+  AddressTable.restore(identity.host_secret, identity.interface, identity.network, addresses.save())
 }
 
+// Each thing that a host can do with its table. A history is a list of them.
 pub type Step =
   | receive(List<u8>)
   | elapse(u64)
@@ -71,29 +76,46 @@ pub type Step =
   | lift_limit
   | restart
 
+// The host carries on after a call that's refused.
+fn take_step(edit addresses: AddressTable, identity: Identity, step: Step) {
+  proved require addresses.is_for(identity)
+
+  claim succeeds and addresses.is_for(identity)
+
+  match step {
+    :receive(message) => _ = addresses.receive(message) catch _ {}
+    :elapse(seconds) => addresses.elapse(seconds)
+    :passed(address) => addresses.report_passed(address) catch _ {}
+    :duplicate(address) => _ = addresses.report_duplicate(address) catch _ {}
+    :set_limit(seconds) => addresses.set_limit(seconds) catch _ {}
+    :lift_limit => addresses.lift_limit()
+    :restart => addresses = restarted(addresses, identity)
+  }
+}
+
 // Through any history, a prefix that comes back into the listing has the address that last passed
 // detection there.
 pub fn returns_to_the_address_that_passed(
-  host_secret: Secret,
-  link: Link,
+  identity: Identity,
+  prefix: Prefix,
   history: [Step],
 ) -> Bool {
   claim succeeds and result
 
-  var addresses = AddressTable.new(host_secret, link.interface, link.network)
+  var addresses = AddressTable.new(identity.host_secret, identity.interface, identity.network)
   var last_passed: U128? = none
   for step in history {
     invariant last_passed is none
-      or (link.prefix.length == 64 and addresses.remembered_address(link.prefix) == last_passed)
+      or (prefix.length == 64 and addresses.remembered_address(prefix) == last_passed)
 
-    was_absent = step is :restart or addresses.entries().all(entry => entry.prefix != link.prefix)
-    if take_step(edit addresses, host_secret, link, step) is some(address) {
+    was_absent = step is :restart or addresses.entries().all(entry => entry.prefix != prefix)
+    if remembers_only_what_passed(edit addresses, identity, prefix, step) is some(address) {
       last_passed = address.bits
     }
 
     if was_absent and last_passed is some(bits) {
       for entry in addresses.entries() {
-        if entry.prefix == link.prefix and entry.address?.bits != some(bits) { return false }
+        if entry.prefix == prefix and entry.address?.bits != some(bits) { return false }
       }
     }
   }
@@ -101,11 +123,40 @@ pub fn returns_to_the_address_that_passed(
   true
 }
 
+// In one step, a prefix's remembered address only changes to one that passes there, and a prefix
+// that comes back has it. This returns the address that passed there, if one did.
+fn remembers_only_what_passed(
+  edit addresses: AddressTable,
+  identity: Identity,
+  prefix: Prefix,
+  step: Step,
+) -> Address? {
+  proved require addresses.is_for(identity)
+
+  spec before = (old addresses).remembered_address(prefix)
+
+  claim succeeds and addresses.is_for(identity)
+  claim if succeeds and prefix.length == 64 {
+    addresses.remembered_address(prefix)
+      == if result is some(address) { some(address.bits) } else { before }
+  }
+
+  claim if succeeds and result is not none { prefix.length == 64 }
+  claim if step is :restart or not (old addresses).lists(prefix) {
+    addresses.is_unlisted_or_has(prefix, addresses.remembered_address(prefix))
+  }
+
+  listing = addresses.entries()
+  take_step(edit addresses, identity, step)
+  :passed(address) = step else return none
+  was_listed = listing.any(entry => entry.address == some(address))
+  if was_listed and address.prefix == prefix { address } else { none }
+}
+
 // After any history, no message raises a lifetime above the limit that the host last set, or adds a
 // prefix with a longer one. This returns the listings before and after the message.
 pub fn no_advertisement_outlasts_the_limit(
-  host_secret: Secret,
-  link: Link,
+  identity: Identity,
   history: [Step],
   message: [u8],
 ) -> (List<Entry>, List<Entry>) {
@@ -124,16 +175,26 @@ pub fn no_advertisement_outlasts_the_limit(
     }
   }
 
-  var addresses = AddressTable.new(host_secret, link.interface, link.network)
+  var addresses = AddressTable.new(identity.host_secret, identity.interface, identity.network)
   for at, step in history {
     invariant addresses.limit == limit_after(history[..at])
 
-    _ = take_step(edit addresses, host_secret, link, step)
+    keeps_its_limit(edit addresses, identity, step)
   }
 
   before = addresses.entries()
   _ = addresses.receive(message) catch _ {}
   (before, addresses.entries())
+}
+
+// In one step, the limit only changes if the host sets it, lifts it or restarts.
+fn keeps_its_limit(edit addresses: AddressTable, identity: Identity, step: Step) {
+  proved require addresses.is_for(identity)
+
+  claim succeeds and addresses.is_for(identity)
+  claim addresses.limit == next_limit((old addresses).limit, step)
+
+  take_step(edit addresses, identity, step)
 }
 
 // The limit that the host believes it has, which is forever if it has none.
@@ -148,45 +209,4 @@ spec fn next_limit(limit: Lifetime, step: Step) -> Lifetime {
     :lift_limit | :restart => :forever
     else => limit
   }
-}
-
-// Returns the address that passed detection in this step, if it has the link's prefix.
-fn take_step(
-  edit addresses: AddressTable,
-  host_secret: Secret,
-  link: Link,
-  step: Step,
-) -> Address? {
-  proved require addresses.is_for(host_secret, link)
-
-  claim succeeds and addresses.is_for(host_secret, link)
-  claim if succeeds and link.prefix.length == 64 {
-    addresses.remembered_address(link.prefix)
-      == if result is some(address) {
-        some(address.bits)
-      } else {
-        (old addresses).remembered_address(link.prefix)
-      }
-  }
-
-  claim addresses.limit == next_limit((old addresses).limit, step)
-  claim if succeeds and result is not none { link.prefix.length == 64 }
-  claim if step is :restart or not (old addresses).lists(link.prefix) {
-    addresses.is_unlisted_or_has(link.prefix, addresses.remembered_address(link.prefix))
-  }
-
-  match step {
-    :receive(message) => _ = addresses.receive(message) catch _ {}
-    :elapse(seconds) => addresses.elapse(seconds)
-    :duplicate(address) => _ = addresses.report_duplicate(address) catch _ {}
-    :passed(address) => {
-      addresses.report_passed(address) catch _ { return none }
-      if address.prefix == link.prefix { return address }
-    }
-    :set_limit(seconds) => addresses.set_limit(seconds) catch _ {}
-    :lift_limit => addresses.lift_limit()
-    :restart => addresses = restarted(addresses, host_secret, link)
-  }
-
-  none
 }
