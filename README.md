@@ -31,99 +31,7 @@ The package tells networks apart only by their prefix and their name. Every link
 ## The address table
 An `AddressTable` keeps a host's addresses for one secret, interface and network. It reads router advertisements, times the lifetimes, and remembers which counters worked. You still own the clock, the files and the network.
 
-This host reads an advertisement from a file, and its arguments stand for the addresses that its neighbors have. If one isn't an address, it names that one and exits with status 2. The host is also in host/main.stet, beside its tests.
-
-```stet
-import addr
-import file_details
-import io
-import net/stableiid { AddressTable, Secret }
-
-// Each interface and network needs its own files.
-const counters_file = "wlan0-home.counters"
-const lock_file = "wlan0-home.lock"
-
-fn read_counters() -> List<u8>? {
-  // Only a missing file means a first start. Carrying on after another error could move an address.
-  io.read(counters_file) catch io.Error { reason: :missing, .. } { return none }
-}
-
-// Any neighbor can advertise prefixes, so a write for each one could wear out a device's flash.
-fn store_counters(saved: [u8]) {
-  if read_counters() is some(stored) and stored == saved { return }
-  io.save_private(counters_file, saved)
-}
-
-// Counters that don't change aren't stored again, so this makes the ones that were found as safe
-// as a store would.
-fn secure_counters() {
-  file = file_details.resolve_link(counters_file)  // A store follows a link too.
-
-  // The copy that stored them may have been killed before their name was on the disk.
-  io.sync_parent(file)
-
-  // An earlier version, or a backup, may have left them readable. Some disks can't change a mode.
-  if file_details.metadata(file, follow: true)?.mode is some(mode) and (mode & 0o077) != 0 {
-    file_details.chmod(file, 0o600) catch e { Log.line("others may read the counters: {e}") }
-  }
-}
-
-fn open_table(host_secret: Secret) -> AddressTable {
-  saved =
-    read_counters() else return AddressTable.new(host_secret, interface: "wlan0", network: "home")
-
-  secure_counters()
-  AddressTable.restore(host_secret, interface: "wlan0", network: "home", saved: saved)
-}
-
-fn detect_duplicates(edit addresses: AddressTable, neighbors: [addr.Addr]) {
-  loop {
-    entry = addresses.entries().first_where(listed => listed.state == :tentative) else return
-    address = entry.address else panic("only a failed prefix has no address")
-
-    // A real host sends a neighbor solicitation here, and waits for an answer.
-    if neighbors.has(:v6(address.bits.high, address.bits.low)) {
-      if addresses.report_duplicate(address) is :exhausted { Log.line("{entry.prefix} failed") }
-    } else {
-      addresses.report_passed(address)
-      store_counters(addresses.save())  // Do this before the address is used.
-    }
-  }
-}
-
-fn main() -> u8 {
-  // An address has many spellings, so compare its bits and not its text.
-  var neighbors = List<addr.Addr>()
-  for taken in Env.args() {
-    neighbors.push(addr.parse(taken) else return io.report(2, "{taken} isn't an address"))
-  }
-
-  // Wait for any other copy to end, or one could store its older counters over the other's. The
-  // lock has a file of its own, since a store replaces the counters' file. A kill releases it.
-  _lock = io.lock(lock_file)
-  var addresses = open_table(Secret.from_bytes(io.read("host.key", max_bytes: 16)))
-
-  // Drop a prefix at most ten hours after it was last advertised. The limit isn't saved, so set it
-  // at every start, before the first advertisement.
-  addresses.set_limit(36000)
-  detect_duplicates(edit addresses, neighbors)
-
-  // For each advertisement, check its checksum, hop limit and sender, and then pass it in.
-  message = io.read("advertisement.bin", max_bytes: 65535)
-  _ = addresses.receive(message) catch e { Log.line("dropped an advertisement: {e}") }
-  detect_duplicates(edit addresses, neighbors)
-
-  // Tell the table what time has passed before each other call. Here a minute has.
-  addresses.elapse(60)
-  for entry in addresses.entries() {
-    if entry.address is some(address) {
-      Console.print("{address} {entry.state.name} {entry.valid}/{entry.preferred}")
-    }
-  }
-
-  0
-}
-```
+The example host, host/main.stet, reads an advertisement from a file, and its arguments stand for the addresses that its neighbors have. If one isn't an address, it names that one and exits with status 2.
 
 If a neighbor has the host's first address, it moves to the next, and it's still there after a restart, when the neighbor has left:
 
@@ -167,7 +75,7 @@ A prefix that's added starts at the counter that last passed there, even if it h
 ### Storing the counters
 The package can't tell old saved bytes from the latest. If old ones are put back, as from a backup, they open with no error, and each prefix goes back to the counter that it had then. So the host can lose an address that it was using, and return to one that collided. Detection moves it on again only if the neighbor is there to answer.
 
-Your host should do as the one above does:
+Your host should do as the example host does:
 - **Let one copy at a time use them.** Take a lock before you read them, and hold it for as long as you use the table. Every copy has to lock the same file, so don't remove it.
 - **Keep them private.** They show each prefix where the host has had a collision, so only its own user should be able to read them.
 - **Store them only when they differ from what's stored, or nothing is.** Otherwise a neighbor can make you write just by advertising new prefixes.
@@ -258,7 +166,7 @@ The laws that span several calls are in proved.stet. `stet prove` refuses a clai
 - That saved bytes are refused when they're cut short, have any one bit flipped, or meet another secret or name. In general that rests on SipHash, and so does their not revealing the secret: wrong bytes have about one chance in 2^64 of being opened.
 - That the saved bytes keep their format, don't depend on the limit, and don't grow for prefixes that never collided.
 - That old saved bytes open, and the first three things that a hostile neighbor can do, with their remedies.
-- That the host above prints what's shown, and these rules of it, on a simulated machine:
+- That the example host prints what's shown, and these rules of it, on a simulated machine:
   - Once it has printed an address, its next start begins from that address or a later one, despite other copies, kills, disk errors and power losses.
   - It never keeps an address that it was told a neighbor has, however that's spelled. An argument that isn't an address changes nothing.
   - No other user can read the counters that it stores, even if it's stopped partway. That takes a disk which keeps modes, as FAT doesn't.

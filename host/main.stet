@@ -1,3 +1,9 @@
+// An example host, which you can copy. README.md shows how to run it.
+//
+// It reads its secret from host.key and one advertisement from advertisement.bin, and prints its
+// addresses. Its arguments stand for the addresses that its neighbors have. In your own project,
+// import the package by the name that you added it under, such as net/stableiid.
+
 import addr
 import file_details
 import io
@@ -18,15 +24,8 @@ fn store_counters(saved: [u8]) {
   io.save_private(counters_file, saved)
 }
 
-// Counters that don't change aren't stored again, so this makes the ones that were found as safe
-// as a store would.
-fn secure_counters() {
-  file = file_details.resolve_link(counters_file)  // A store follows a link too.
-
-  // The copy that stored them may have been killed before their name was on the disk.
-  io.sync_parent(file)
-
-  // An earlier version, or a backup, may have left them readable. Some disks can't change a mode.
+// An earlier version, or a backup, may have left the file readable. Some disks can't change a mode.
+fn make_private(file: Path) {
   if file_details.metadata(file, follow: true)?.mode is some(mode) and (mode & 0o077) != 0 {
     file_details.chmod(file, 0o600) catch e { Log.line("others may read the counters: {e}") }
   }
@@ -36,7 +35,11 @@ fn open_table(host_secret: Secret) -> AddressTable {
   saved =
     read_counters() else return AddressTable.new(host_secret, interface: "wlan0", network: "home")
 
-  secure_counters()
+  // Counters that don't change aren't stored again, so do for these what a store would. The copy
+  // that stored them may have been killed before their name was on the disk.
+  file = file_details.resolve_link(counters_file)  // A store follows a link too.
+  io.sync_parent(file)
+  make_private(file)
   AddressTable.restore(host_secret, interface: "wlan0", network: "home", saved: saved)
 }
 

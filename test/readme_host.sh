@@ -1,5 +1,5 @@
 #!/bin/sh
-# Builds the host in README.md as a user would, and runs it from a first start to a restart.
+# Builds the example host as a user would, and runs it from a first start to a restart.
 set -e
 umask 022
 package=$PWD
@@ -9,10 +9,7 @@ cd "$work"
 mkdir src
 cp "$package/package.stet" .
 stet add "$package" net/stableiid >/dev/null
-sed -n '/^## The address table/,/^```$/p' "$package/README.md" | sed '1,/^```stet$/d;$d' >src/main.stet
-
-# host/main.tests runs a copy of it, which has to differ only in how it imports the package.
-sed 's|^import stableiid|import net/stableiid|' "$package/host/main.stet" | diff - src/main.stet
+sed 's|^import stableiid|import net/stableiid|' "$package/host/main.stet" >src/main.stet
 stet build src/main.stet --dev -o host >log 2>&1 || { cat log; exit 1; }
 
 # The header, and an option for 2001:db8:1:2::/64 with the lifetimes 86400 and 14400.
