@@ -1,13 +1,7 @@
 #!/bin/sh
 # Adds the package to a new project, and checks what its user can and can't write.
 set -e
-package=$PWD
-work=$(mktemp -d)
-trap 'rm -rf "$work"' EXIT
-cd "$work"
-mkdir src
-cp "$package/package.stet" .
-stet add "$package" net/stableiid >/dev/null
+. test/support/user_project.sh
 
 # Builds a program that ends with this line. It needs no grants.
 build() {
