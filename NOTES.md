@@ -17,7 +17,7 @@
 
 ## Other rules
 - A counter of n means that the addresses for counters 0 to n - 1 were found in use. A host that knows an address is taken for another reason asks again with the next counter.
-- The 256 attempts are for each prefix, interface and network, and are shared by all counters, so a counter of 256 or more always fails. A host may give up sooner: RFC 7217 suggests three retries.
+- A host may give up before the 256 attempts run out. RFC 7217 suggests three retries, and the demo stops there.
 - `derive` takes any prefix, even a multicast one, and only checks the identifier. So `::/0` can give a multicast address, and `::/120` can give `::1`. A short identifier hides little, and can be the same on two networks by chance.
 - Names are compared byte for byte, with no folding of case, and may be empty or of any length.
 - Any 16 bytes are taken as a secret, even 16 zeros. The demo uses a secret's file that's already there, whatever its permissions are.

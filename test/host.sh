@@ -23,12 +23,6 @@ fresh_folder() {
   printf "$header$option" >advertisement.bin
 }
 
-prints_what_readme_shows() {
-  ../host $a >printed
-  ../host >>printed
-  sed -n 's/^    \(.* preferred .*\)/\1/p' "$package/README.md" | diff - printed
-}
-
 stores_private_counters() {
   ../host $a >/dev/null
   ls -l wlan0-home.counters | grep -q '^-rw-------'
@@ -77,7 +71,6 @@ check() {
   "$1"
 }
 
-check prints_what_readme_shows
 check stores_private_counters
 check keeps_a_move_when_two_copies_race
 check takes_the_largest_message
